@@ -1,0 +1,88 @@
+// Finds where a file really is, and which project it belongs to.
+import file_details
+import io
+import system
+
+// A folder that holds any of these is the root of a project.
+const markers: List<Text> = [".git", ".hg", ".jj", ".svn", ".handoff-root"]
+
+// Both paths are absolute and have no links, so each file and each project has one spelling.
+pub data Location { path: Text, root: Text }
+
+// Finds projects, and remembers which folders it has already looked in.
+pub type Finder { is_root: Map<Text, Bool> }
+
+pub fn Finder.new() -> Finder { Finder { is_root: Map() } }
+
+// Reads a relative `file` from the working folder. The file needn't exist, but its folder has to.
+pub fn Finder.locate(edit self, file: Path) -> Location {
+  path = real_path_of(file)
+  for folder in enclosing_paths(path) {
+    if @is_root.get_or_insert_by(folder, () => has_marker(folder)) {
+      return Location { path, root: folder }
+    }
+  }
+
+  Location { path, root: "/" }
+}
+
+fn has_marker(folder: Str) -> Bool {
+  markers.any(marker => io.exists(system.any_path("{folder}/{marker}")))
+}
+
+// Whether the first `size` bytes of `path` are whole names, as /a is of /a/b and isn't of /ab.
+spec fn ends_a_name(path: Str, size: Int) -> Bool {
+  0 < size <= path.size and (size == path.size or path.bytes[size] == '/')
+}
+
+// Returns an absolute path and each folder above it but /, with the nearest first.
+fn enclosing_paths(path: Str) -> List<Text> {
+  // Each of them encloses the path.
+  claim every folder in result {
+    ends_a_name(path, folder.size) and folder.bytes == path.bytes[..folder.size]
+  }
+
+  // None is left out.
+  claim every size in 0..=path.size {
+    if ends_a_name(path, size) {
+      any folder in result { folder.size == size }
+    }
+  }
+
+  // A nearer one always comes before a farther one.
+  claim every i in 1..result.size { result[i - 1].size > result[i].size }
+
+  var folders = List<Text>()
+  for size in reverse 1..path.size + 1 {
+    if size == path.size or path[size] == '/' { folders.push(path[..size]) }
+  }
+
+  folders
+}
+
+// Like `io.real_path`, but also for a file that's about to be made, or a link to one.
+fn real_path_of(file: Path) -> Text {
+  io.real_path(file) catch io.Error { reason: :missing, .. } {
+    (folder, _) = split_path(file.display())
+    if io.exists(file) {
+      // It's a link. A loop of links fails for another reason than :missing, so this ends.
+      target = system.decode_file_name(file_details.link_target(file))
+      real_path_of(system.any_path(if target.starts_with("/") { target } else { folder + target }))
+    } else {
+      in_real_folder(file.display())
+    }
+  }
+}
+
+// Resolves the folder of `path`, and keeps its last name as it is.
+pub fn in_real_folder(path: Str) -> Text {
+  (folder, name) = split_path(path)
+  real_folder = io.real_path(system.any_path(folder))
+  "{real_folder.trim_suffix("/")}/{name}"
+}
+
+// Returns the folder, with its final slash, and the last name.
+fn split_path(path: Str) -> (Text, Text) {
+  slash = path.find_last('/') else return ("./", path)
+  (path[..slash + 1], path[slash + 1..])
+}

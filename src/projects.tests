@@ -1,0 +1,70 @@
+import system { FakeDisk }
+
+// The working folder is /here.
+fn disk() -> FakeDisk {
+  var fake = FakeDisk.new()
+  for path in [
+    "/here/app/.git/HEAD",
+    "/here/app/src/a.c",
+    "/here/app/vendor/lib/.git",
+    "/here/app/vendor/lib/b.c",
+    "/here/app/vendor/library/c.c",
+    "/here/loose/d.txt",
+  ] {
+    fake.files[path] = []
+  }
+
+  fake
+}
+
+with Fs, Disk, FileInfo, FileControl = disk()
+
+fn locate(file: Path) -> Location {
+  var finder = Finder.new()
+  finder.locate(file)
+}
+
+expect enclosing_paths("/a/é/c") == ["/a/é/c", "/a/é", "/a"]
+
+test "a file belongs to the nearest project above it" {
+  expect locate("app/src/a.c") == Location { path: "/here/app/src/a.c", root: "/here/app" }
+  expect locate("app/vendor/lib/b.c").root == "/here/app/vendor/lib"
+  expect locate("app/vendor/library/c.c").root == "/here/app"
+  expect locate("app/.git/HEAD").root == "/here/app"
+}
+
+test "each marker makes a root" {
+  marker = each(".git", ".hg", ".jj", ".svn", ".handoff-root")
+  Fs.files["/here/loose/{marker}"] = []
+  expect locate("loose/d.txt").root == "/here/loose"
+}
+
+test "a folder can be its own root, and what's in no project has the root /" {
+  expect locate("app/") == Location { path: "/here/app", root: "/here/app" }
+  expect locate("loose/d.txt").root == "/"
+  expect locate("/") == Location { path: "/", root: "/" }
+}
+
+test "links and .. are resolved before the root is found" {
+  file_details.make_symlink("../app/vendor/lib", "loose/lib")
+  expect locate("loose/lib/b.c") == locate("app/vendor/lib/b.c")
+  expect locate("loose/lib/../library/c.c") == locate("app/vendor/library/c.c")
+  expect locate("app/../loose/d.txt").root == "/"
+}
+
+test "a file needn't exist yet, but its folder has to" {
+  expect locate("app/new.c") == Location { path: "/here/app/new.c", root: "/here/app" }
+  expect locate("new.c").path == "/here/new.c"
+  expect locate("/new.c").path == "/new.c"
+  expect locate("app/nowhere/new.c") fails io.Error { reason: :missing, .. }
+  expect locate("app/nowhere/") fails io.Error { reason: :missing, .. }
+  expect locate("app/src/a.c/new.c") fails io.Error { reason: :not_folder, .. }
+}
+
+test "a link to a new file goes where that file will be, and a loop of links fails" {
+  file_details.make_symlink("../app/new.c", "loose/new")
+  expect locate("loose/new") == locate("app/new.c")
+
+  file_details.make_symlink("loop", "loose/loop")
+  expect locate("loose/loop") fails io.Error { .. }
+}
