@@ -1,0 +1,144 @@
+// The folder through which launches reach the owner of one project.
+//
+//     ./                   locked by the owner
+//     drafts/NAME/         a request that's still being written
+//     inbox/NAME/          a request, locked by its launch for as long as that's waiting
+//     inbox/NAME/request   the paths to open
+//     inbox/NAME/0, 1, …   the latest answer for each path
+//
+// The inbox belongs to the project and not to a process, so what one owner leaves unanswered is
+// already where the next will look. The system drops a lock when its process ends, so none goes
+// stale. No request outlives its launch, and so nothing here has to survive a power cut.
+import codec
+import io
+import json { Json }
+import sha256
+import system
+
+// What has become of a file. It's `lost` if the copy ended badly while it had the file open.
+pub type State = open | closed | lost | refused(Text)
+
+// `copy_id` is the application's process id.
+pub data Answer { copy_id: Int, state: State }
+pub Answer is Json { is_saved = true }
+
+data Request { paths: List<Text> }
+Request is Json { is_saved = true }
+
+// Names one file of one request.
+pub data Ticket { request: Text, index: Int }
+
+pub data Entry { ticket: Ticket, path: Text, answer: Answer? }
+
+// Everything goes through the open folder. If someone removes it and a launch makes another, the
+// old owner then can't take requests that are meant for the new one.
+pub type Mailbox { folder: io.Folder, pub readonly path: Path }
+
+// Opens the mailbox of an application and a project, and makes it if it's missing.
+pub fn Mailbox.open(home: Path, app: Str, root: Str) -> Mailbox {
+  key = codec.hex(sha256.sha256(concat([app, "\0", root])))
+  io.make_private_folders(home, durable: false)
+  path: Path = "{home}/{key}"
+  for part in ["drafts", "inbox"] { io.make_folders("{path}/{part}", durable: false) }
+  Mailbox { folder: io.Folder.open_to_edit(path), path }
+}
+
+// Takes the project's lock, or returns none if another process holds it for all of `wait`.
+pub fn Mailbox.try_lock(self, wait: Duration) -> io.Lock? { try_lock(@folder, wait) }
+
+fn try_lock(folder: io.Folder, wait: Duration) -> io.Lock? {
+  folder.lock(wait) catch io.Error { reason: :busy, .. } { none }
+}
+
+// A launch's hold on its request. Dropping it withdraws whatever no owner has read yet.
+pub type Posted { name: Text, folder: io.Folder, lock: io.Lock }
+
+// Leaves a request in the inbox, where it appears complete and already locked.
+pub fn Mailbox.post(self, paths: [Text]) -> Posted {
+  // Names sort by time, so that an owner takes the oldest request first.
+  name = "{Clock.now().micros()}-{codec.hex(Random.bytes(8))}"
+
+  _drafting = @folder.subfolder("drafts").lock(shared: true)  // Keeps `sweep_drafts` away.
+  @folder.make_folders("drafts/{name}", durable: false)
+  folder = @folder.subfolder("drafts/{name}")
+  lock = folder.lock()
+  folder.save("request", json.encode(Request { paths }), durable: false)
+  @folder.rename("drafts/{name}", "inbox/{name}", durable: false)
+  Posted { name, folder, lock }
+}
+
+// Returns the latest answer for one file. Fails if someone has removed the request.
+pub fn Posted.answer(self, index: Int) -> Answer? {
+  answer = read_answer(@folder, index)
+  if answer is none and not @folder.exists("request") { fail @folder.error("request", :missing) }
+  answer
+}
+
+fn read_answer(request: io.Folder, index: Int) -> Answer? {
+  saved = request.read("{index}") catch io.Error { reason: :missing, .. } { return none }
+  json.decode_saved<Answer>(saved)
+}
+
+// Ends a request. The lock goes first, or an owner could take a half-removed request for one that
+// has no answers yet.
+pub fn Mailbox.withdraw(self, take posted: Posted) {
+  Posted { name, lock, .. } = take posted
+  _ = take lock
+  @discard("inbox/{name}")
+}
+
+// A launch and an owner may both be removing this, and whatever is left is swept again later.
+fn Mailbox.discard(self, path: Str) {
+  @folder.remove_tree(path, durable: false) catch _ {}
+}
+
+// Removes the drafts of launches that were killed, unless a launch is writing one now.
+pub fn Mailbox.sweep_drafts(self) {
+  drafts = @folder.subfolder("drafts")
+  _lock = try_lock(drafts, 0s) else return
+  for name in drafts.list_names() { @discard("drafts/{name}") }
+}
+
+// Returns the names of the requests, with the oldest first.
+pub fn Mailbox.request_names(self) -> List<Text> {
+  @folder.list_names("inbox") catch io.Error { reason: :missing, .. } { [] }
+}
+
+// Returns whether a request's launch is still there, and removes the request if it isn't.
+pub fn Mailbox.keep_if_awaited(self, name: Str) -> Bool {
+  is_awaited = (try_lock(@folder.subfolder("inbox/{name}"), 0s)
+      is none) catch io.Error { reason: :missing, .. } {
+    return false
+  }
+
+  if not is_awaited { @discard("inbox/{name}") }
+  is_awaited
+}
+
+// Returns a request's files and their answers so far, or none if its launch has gone.
+pub fn Mailbox.read_request(self, name: Str) -> List<Entry>? {
+  entries = @read_entries(name) catch e {
+    if @keep_if_awaited(name) { fail e }
+    return none
+  }
+
+  // This comes after the reading. A launch that's still here hadn't begun to remove its answers.
+  if @keep_if_awaited(name) { entries } else { none }
+}
+
+fn Mailbox.read_entries(self, name: Str) -> List<Entry> {
+  folder = @folder.subfolder("inbox/{name}")
+  var entries = List<Entry>()
+  for index, path in json.decode_saved<Request>(folder.read("request")).paths {
+    ticket = Ticket { request: name, index }
+    entries.push(Entry { ticket, path, answer: read_answer(folder, index) })
+  }
+
+  entries
+}
+
+// Replaces a file's answer. It does nothing if the request has been withdrawn.
+pub fn Mailbox.save_answer(self, ticket: Ticket, answer: Answer) {
+  path = "inbox/{ticket.request}/{ticket.index}"
+  @folder.save(path, json.encode(answer), durable: false) catch io.Error { reason: :missing, .. } {}
+}

@@ -1,0 +1,70 @@
+import clock { FakeRandom }
+import system { FakeDisk }
+import tasks
+
+with Fs, Disk, FileInfo, FileControl = FakeDisk.new(), Random = FakeRandom.new()
+
+fn project() -> Mailbox { Mailbox.open("/run/handoff", "/bin/editor", "/project") }
+
+const accepted = Answer { copy_id: 7, state: :open }
+
+test "each application and project has a lock of its own" {
+  lock = project().try_lock(0s)
+  expect lock is not none and project().try_lock(0s) is none
+  expect Mailbox.open("/run/handoff", "/bin/editor", "/other").try_lock(0s) is not none
+  expect Mailbox.open("/run/handoff", "/bin/viewer", "/project").try_lock(0s) is not none
+
+  _ = take lock
+  expect project().try_lock(0s) is not none
+}
+
+test "an answer reaches the launch, and any later owner" {
+  posted = project().post(["/project/a", "/project/b"])
+  expect project().request_names() == [posted.name]
+  ticket = Ticket { request: posted.name, index: 1 }
+  project().save_answer(ticket, accepted)
+
+  expect posted.answer(0) is none and posted.answer(1) == accepted
+  expect project().read_request(posted.name) is some([first, second])
+    and first.answer is none
+    and second == Entry { ticket, path: "/project/b", answer: accepted }
+}
+
+test "the oldest request is listed first" {
+  posted = tasks.map_index(5, turn => {
+    _ = tasks.sleep(1ms * turn)
+    project().post([]).name
+  })
+
+  expect project().request_names() == posted
+}
+
+test "a request whose launch has gone is removed unread" {
+  name = copy project().post(["/project/a"]).name
+  expect project().read_request(name) is none
+  expect project().request_names() == []
+}
+
+test "a late answer doesn't bring back a request that was withdrawn" {
+  posted = project().post(["/project/a"])
+  ticket = Ticket { request: posted.name, index: 0 }
+  project().withdraw(posted)
+  project().save_answer(ticket, accepted)
+  expect project().request_names() == [] and project().read_request(ticket.request) is none
+}
+
+test "a draft that was left behind is swept" {
+  io.make_folders("{project().path}/drafts/left")
+  project().sweep_drafts()
+  expect io.list_names("{project().path}/drafts") == []
+}
+
+test "if the folder is removed, its launch is told and its owner sees no new requests" {
+  first = project()
+  posted = first.post(["/project/a"])
+  io.remove_tree("/run/handoff")
+  _later = project().post(["/project/b"])
+
+  expect posted.answer(0) fails io.Error { reason: :missing, .. }
+  expect first.request_names() == []
+}
