@@ -3,3 +3,5 @@ stet 55 sha384:26ddffcae810c9e652173bd82c143449b901fbec22662ef3d37be99e9c436ea6b
 // A file and its project's markers can be anywhere.
 limits src/main.stet
   may read anything
+  may edit $HANDOFF_DIR, $XDG_RUNTIME_DIR/handoff, $HOME/.local/state/handoff
+  may run $--app *

@@ -1,25 +1,50 @@
 // The command line.
 import cli
 import io
+import settings
+import ./owner
 import ./projects
 
 // Hands files to the running copy of an application for their project.
 type Handoff =
-  | root(file: cli.File)  // print the root of a file's project
+  | root(file: cli.File)      // print the root of a file's project
+  | own(root: cli.File, Own)  // be a project's owner, which `open` starts for you
+
+data Own { app: cli.Setting }
 
 Handoff is cli.Cli
+Own is cli.Cli { app as "--app PROGRAM" }
 
-fn print_root(file: Path) -> u8 {
-  var finder = projects.Finder.new()
-  Console.print(finder.locate(file).root)
+// Returns the folder that holds the mailboxes.
+fn home_folder() -> Path {
+  home = settings.path("HANDOFF_DIR")
+    else settings.path("XDG_RUNTIME_DIR/handoff")
+    else settings.path("HOME/.local/state/handoff")
+    else fail settings.invalid("HANDOFF_DIR", "it's needed if HOME isn't set")
+
+  // Launches in different working folders would never meet.
+  if not home.display().starts_with("/") {
+    fail settings.invalid("HANDOFF_DIR", "the mailboxes need an absolute path, and not {home}")
+  }
+
+  home
+}
+
+fn run(command: Handoff) -> u8 {
+  match command {
+    :root(file) => {
+      var finder = projects.Finder.new()
+      Console.print(finder.locate(file.path()).root)
+    }
+    :own(root, options) => owner.own(home_folder(), options.app.setting(), root.path())
+  }
+
   0
 }
 
-fn main() -> u8 {
+pub fn main() -> u8 {
   command = cli.read<Handoff>("handoff") catch e { return cli.report(e) }
-  match command {
-    :root(file) => print_root(file.path())
-  } catch e {
-    io.report(1, "handoff: {e}")
+  run(command) catch e {
+    io.report(if e is settings.Invalid(_) { 2 } else { 1 }, "handoff: {e}")
   }
 }

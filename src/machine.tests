@@ -1,0 +1,80 @@
+// A simulated machine with handoff, an editor and two projects. Its working folder is /here.
+import file_details
+import io
+import tasks
+import server/scenarios { main_host, read_file }
+import ./main
+
+pub const editor: Str = "/bin/editor"
+
+// What the editors have done. A copy is known here by the order in which it started.
+pub shared port Editors = Journal { start, open, stop, starts, running, most_running, opened }
+
+pub type Journal {
+  start_count: Int = 0,
+  running_count: Int = 0,
+  peak: Int = 0,
+  lines: List<Text> = [],
+}
+
+fn Journal.start(edit self) -> Int {
+  @start_count += 1
+  @running_count += 1
+  @peak = max(@peak, @running_count)
+  @start_count
+}
+
+fn Journal.open(edit self, number: Int, path: Str) { @lines.push("{number} {path}") }
+fn Journal.stop(edit self) { @running_count -= 1 }
+fn Journal.starts(self) -> Int { @start_count }
+fn Journal.running(self) -> Int { @running_count }
+fn Journal.most_running(self) -> Int { @peak }
+fn Journal.opened(self) -> List<Text> { @lines }
+
+pub fn Journal.new() -> Journal { Journal {} }
+
+// A file's name tells this editor what to do with it.
+fn run_editor() -> u8 {
+  number = Editors.start()
+  code = edit_files(number) catch _ { 1 }
+  Editors.stop()
+  code
+}
+
+fn edit_files(number: Int) -> u8 {
+  var input = io.stdin()
+  while input.read_line() is some(line) {
+    path = line.utf8_lossy().trim_prefix("open ")
+    name = path.cut_last('/').1 else path
+    if name == "poison" { return 3 }
+    if name == "huge" {
+      io.write_stdout("refused {path}\tit's too large\n")
+      continue
+    }
+
+    Editors.open(number, path)
+    io.write_stdout("opened {path}\n")
+    if name is "brief" | "quit" | "crash" { _ = tasks.sleep(10s) }
+    if name == "brief" { io.write_stdout("closed {path}\n") }
+    if name == "quit" { return 0 }
+    if name == "crash" { return 3 }
+  }
+
+  0
+}
+
+// Runs a scene, in which the owner and the editor are processes of their own.
+pub fn with_machine(scene: fn()) {
+  scenarios.run(
+    main.main,
+    autostart: false,
+    settings: ["HANDOFF_DIR=/run/handoff", "PATH=/bin"],
+    files: [("a/.git", ""), ("a/inner/.git", ""), ("b/.git", ""), (editor, "#!")],
+    other_programs: name => if name.ends_with("editor") { run_editor() } else { main.main() },
+    () => {
+      main_host()
+        .run_function(() => file_details.chmod("/bin/editor", 0o755) catch e { panic("{e}") })
+      scene()
+    },
+  )
+}

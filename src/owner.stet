@@ -1,0 +1,129 @@
+// The process that holds a project's lock, runs the application and feeds it the inbox.
+import children
+import error
+import exec
+import streams
+import system
+import tasks
+import ./mailbox { Answer, Mailbox, Ticket }
+import ./protocol
+import ./tabs { Tabs, Update }
+
+// A launch takes a free lock for a moment, to see that it's free. An owner outwaits that.
+const lock_wait = 1s
+const poll_interval = 50ms
+
+// The key of the application, which is the owner's only child.
+const app_key = 0
+
+type Owner {
+  mailbox: Mailbox,
+  tabs: Tabs,
+  // The requests in the inbox that have been read.
+  known: Set<Text> = Set(),
+  // The lines that haven't been handed to the application yet.
+  unsent: List<u8> = [],
+  unsaved: Map<Ticket, Answer> = Map(),
+}
+
+// Runs one copy of `app` until it exits, unless the project has an owner or nothing is waiting.
+pub fn own(home: Path, app: Setting, root: Path) {
+  mailbox = Mailbox.open(home, app, root.display())
+  _lock = mailbox.try_lock(lock_wait) else return
+  mailbox.sweep_drafts()
+
+  var owner = Owner { mailbox, tabs: Tabs.new() }
+  owner.read_inbox()
+  if owner.unsent.is_empty() { return }
+
+  owner.serve(start_app(app, root))
+}
+
+fn start_app(app: Setting, root: Path) -> exec.Child {
+  options = exec.Start {
+    input: :pipe,
+    output: :pipe,
+    error: :inherit,
+    folder: root,
+    input_permit: exec.any_input(),
+    // If the owner is killed, an editor gets the chance to save its work.
+    parent_death_signal: :hup,
+  }
+
+  match exec.start("{app}", options) {
+    :started(child) => child
+    :not_runnable => fail error.other("{app} can't be run")
+    :failed(reason) => fail error.other("{app} didn't start: {reason}")
+  }
+}
+
+fn Owner.serve(edit self, take child: exec.Child) {
+  copy_id = Exec.pid(child)
+  var running = children.Children<Int>.new(system.no_limit)
+  _ = running.add(app_key, :started(child))
+  var lines = streams.LineReader.new(system.no_limit)
+
+  loop {
+    // If the application has closed its input, these requests stay in the inbox for the next copy.
+    _ = running.send(app_key, replace(edit @unsent, []))
+    tasks.limit_waits(poll_interval, () => running.wait())
+
+    while running.next() is some(event) {
+      match take event {
+        :output(_, bytes) => @hear(edit lines, bytes, copy_id)
+        :exited(_, ending) => {
+          @note(@tabs.at_exit(ending.status is :exited(0)), copy_id)
+          return @save_answers()
+        }
+        :error(_, _) | :writable(_) => {}
+      }
+    }
+
+    @save_answers()
+    @read_inbox()
+  }
+}
+
+fn Owner.hear(edit self, edit lines: streams.LineReader, take bytes: List<u8>, copy_id: Int) {
+  while lines.next_from_buffer(edit bytes, false) catch _ { panic("lines have no limit") } {
+    if protocol.parse(lines.line()) is some(message) {
+      @note(@tabs.hear(message), copy_id)
+    } else {
+      Log.line("copy {copy_id} printed {lines.line().utf8_lossy()}")
+    }
+  }
+}
+
+fn Owner.note(edit self, updates: [Update], copy_id: Int) {
+  for update in updates {
+    @unsaved[update.ticket] = Answer { copy_id, state: update.state }
+  }
+}
+
+fn Owner.save_answers(edit self) {
+  for ticket in @unsaved.keys() {
+    @mailbox.save_answer(ticket, @unsaved[ticket])
+    @unsaved.swap_remove(ticket)
+  }
+}
+
+// Takes up the new requests, and forgets those whose launches have gone.
+fn Owner.read_inbox(edit self) {
+  names = @mailbox.request_names()
+  listed = Set.of(names)
+  @known.retain(name => listed.has(name))
+  for name in names {
+    if @known.has(name) { _ = @mailbox.keep_if_awaited(name) } else { @take_up(name) }
+  }
+}
+
+fn Owner.take_up(edit self, name: Str) {
+  entries = @mailbox.read_request(name) else return
+  @known.add(name)
+  for entry in entries {
+    if entry.answer is none {
+      @tabs.offer(protocol.name_of(entry.path), entry.ticket)
+      @unsent.extend(protocol.open_line(entry.path))
+    }
+  }
+}

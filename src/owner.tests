@@ -1,0 +1,54 @@
+import server/scenarios { CommandResult, main_host, run_command, start_command, wait }
+import ./machine { Editors, Journal, with_machine }
+import ./mailbox { Posted, State }
+
+with scenarios, Editors = Journal.new()
+
+const own_a: Str = "own --app /bin/editor /here/a"
+
+// Plays a launch, which stays for as long as the result is kept.
+fn post(names: [Str]) -> Posted {
+  paths: List<Text> = names.map(name => "/here/a/{name}")
+  main_host().run_function(() => {
+    Mailbox.open("/run/handoff", "/bin/editor", "/here/a").post(paths) catch e { panic("{e}") }
+  })
+}
+
+fn state_of(posted: Posted, index: Int) -> State? {
+  answer = main_host().run_function(() => posted.answer(index) catch e { panic("{e}") })
+  answer?.state
+}
+
+test "an owner with nothing to open starts no application" {
+  with_machine(() => {
+    expect run_command(own_a) == CommandResult {}
+    expect Editors.starts() == 0
+  })
+}
+
+test "an owner feeds the application, and writes down what it says" {
+  with_machine(() => {
+    first = post(["x", "huge"])
+    owner = start_command(own_a)
+    wait(1s)
+    expect state_of(first, 0) == :open and state_of(first, 1) == :refused("it's too large")
+
+    second = post(["brief", "quit", "late"])
+    wait(15s)
+    expect state_of(second, 0) == :closed and state_of(first, 0) == :open
+
+    expect owner.wait_for_exit(1m) == 0
+    expect state_of(first, 0) == :closed and state_of(second, 2) is none
+    expect Editors.opened() == ["1 /here/a/x", "1 /here/a/brief", "1 /here/a/quit"]
+  })
+}
+
+test "a second owner gives way" {
+  with_machine(() => {
+    _posted = post(["x"])
+    _ = start_command(own_a)
+    wait(1s)
+    expect run_command(own_a) == CommandResult {}
+    expect Editors.starts() == 1
+  })
+}
