@@ -4,4 +4,5 @@ stet 55 sha384:26ddffcae810c9e652173bd82c143449b901fbec22662ef3d37be99e9c436ea6b
 limits src/main.stet
   may read anything
   may edit $HANDOFF_DIR, $XDG_RUNTIME_DIR/handoff, $HOME/.local/state/handoff
-  may run $--app *
+  // The user names the application, and a launch passes its path on to the owner.
+  may run anything

@@ -1,6 +1,7 @@
 // The folder through which launches reach the owner of one project.
 //
 //     ./                   locked by the owner
+//     log                  the errors of the owner and its application
 //     drafts/NAME/         a request that's still being written
 //     inbox/NAME/          a request, locked by its launch for as long as that's waiting
 //     inbox/NAME/request   the paths to open
@@ -46,6 +47,11 @@ pub fn Mailbox.open(home: Path, app: Str, root: Str) -> Mailbox {
 // Takes the project's lock, or returns none if another process holds it for all of `wait`.
 pub fn Mailbox.try_lock(self, wait: Duration) -> io.Lock? { try_lock(@folder, wait) }
 
+// Whether the project had no owner at some moment during this call.
+pub fn Mailbox.is_vacant(self) -> Bool { @try_lock(0s) is not none }
+
+pub fn Mailbox.log(self) -> Path { "{@path}/log" }
+
 fn try_lock(folder: io.Folder, wait: Duration) -> io.Lock? {
   folder.lock(wait) catch io.Error { reason: :busy, .. } { none }
 }
@@ -60,11 +66,11 @@ pub fn Mailbox.post(self, paths: [Text]) -> Posted {
 
   _drafting = @folder.subfolder("drafts").lock(shared: true)  // Keeps `sweep_drafts` away.
   @folder.make_folders("drafts/{name}", durable: false)
-  folder = @folder.subfolder("drafts/{name}")
-  lock = folder.lock()
-  folder.save("request", json.encode(Request { paths }), durable: false)
+  draft = @folder.subfolder("drafts/{name}")
+  lock = draft.lock()
+  draft.save("request", json.encode(Request { paths }), durable: false)
   @folder.rename("drafts/{name}", "inbox/{name}", durable: false)
-  Posted { name, folder, lock }
+  Posted { name, folder: @folder.subfolder("inbox/{name}"), lock }
 }
 
 // Returns the latest answer for one file. Fails if someone has removed the request.

@@ -1,18 +1,26 @@
 // The command line.
 import cli
+import exec
 import io
 import settings
+import ./launch
 import ./owner
 import ./projects
 
 // Hands files to the running copy of an application for their project.
 type Handoff =
-  | root(file: cli.File)      // print the root of a file's project
-  | own(root: cli.File, Own)  // be a project's owner, which `open` starts for you
+  | open(files: List<cli.File>, Open)  // open files, or with none, the working folder
+  | root(file: cli.File)               // print the root of a file's project
+  | own(root: cli.File, Own)           // be a project's owner, which `open` starts for you
+
+data Open {
+  app: cli.Setting,  // the application, as a path or a name in PATH
+}
 
 data Own { app: cli.Setting }
 
 Handoff is cli.Cli
+Open is cli.Cli { app as "--app PROGRAM" }
 Own is cli.Cli { app as "--app PROGRAM" }
 
 // Returns the folder that holds the mailboxes.
@@ -30,8 +38,19 @@ fn home_folder() -> Path {
   home
 }
 
+fn open(files: [cli.File], options: Open) -> u8 {
+  program = exec.which(options.app.setting())
+    else return io.report(2, "handoff: {options.app.text()} isn't a program that can be run")
+
+  // A link to the program is left alone, since vi and view may be one file and two applications.
+  app = projects.in_real_folder(program.display())
+  paths: List<Path> = if files.is_empty() { ["."] } else { files.map(file => file.path()) }
+  if launch.open_files(launch.Options { home: home_folder(), app }, paths) { 0 } else { 1 }
+}
+
 fn run(command: Handoff) -> u8 {
   match command {
+    :open(files, options) => return open(files, options)
     :root(file) => {
       var finder = projects.Finder.new()
       Console.print(finder.locate(file.path()).root)

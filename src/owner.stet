@@ -24,9 +24,12 @@ type Owner {
   // The lines that haven't been handed to the application yet.
   unsent: List<u8> = [],
   unsaved: Map<Ticket, Answer> = Map(),
+  // Whether this copy has accepted or refused any file.
+  has_answered: Bool = false,
 }
 
-// Runs one copy of `app` until it exits, unless the project has an owner or nothing is waiting.
+// Runs one copy of `app` until it exits, unless the project already has an owner.
+// Fails if it got the lock and answered nothing, so that a launch knows to stop starting more.
 pub fn own(home: Path, app: Setting, root: Path) {
   mailbox = Mailbox.open(home, app, root.display())
   _lock = mailbox.try_lock(lock_wait) else return
@@ -34,9 +37,20 @@ pub fn own(home: Path, app: Setting, root: Path) {
 
   var owner = Owner { mailbox, tabs: Tabs.new() }
   owner.read_inbox()
-  if owner.unsent.is_empty() { return }
+  if owner.unsent.is_empty() { fail error.other("no request was waiting") }
 
-  owner.serve(start_app(app, root))
+  status = owner.serve(start_app(app, root))
+  if not owner.has_answered {
+    fail error.other("{app} took no file, and {describe(status)}")
+  }
+}
+
+fn describe(status: exec.ExitStatus) -> LogLine {
+  match status {
+    :exited(code) => "ended with code {code}"
+    :killed(signal) => "was killed by signal {signal}"
+    else => "ended as {status}"
+  }
 }
 
 fn start_app(app: Setting, root: Path) -> exec.Child {
@@ -57,7 +71,7 @@ fn start_app(app: Setting, root: Path) -> exec.Child {
   }
 }
 
-fn Owner.serve(edit self, take child: exec.Child) {
+fn Owner.serve(edit self, take child: exec.Child) -> exec.ExitStatus {
   copy_id = Exec.pid(child)
   var running = children.Children<Int>.new(system.no_limit)
   _ = running.add(app_key, :started(child))
@@ -73,7 +87,8 @@ fn Owner.serve(edit self, take child: exec.Child) {
         :output(_, bytes) => @hear(edit lines, bytes, copy_id)
         :exited(_, ending) => {
           @note(@tabs.at_exit(ending.status is :exited(0)), copy_id)
-          return @save_answers()
+          @save_answers()
+          return ending.status
         }
         :error(_, _) | :writable(_) => {}
       }
@@ -104,6 +119,7 @@ fn Owner.save_answers(edit self) {
   for ticket in @unsaved.keys() {
     @mailbox.save_answer(ticket, @unsaved[ticket])
     @unsaved.swap_remove(ticket)
+    @has_answered = true
   }
 }
 

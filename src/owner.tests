@@ -21,7 +21,8 @@ fn state_of(posted: Posted, index: Int) -> State? {
 
 test "an owner with nothing to open starts no application" {
   with_machine(() => {
-    expect run_command(own_a) == CommandResult {}
+    expect run_command(own_a)
+      == CommandResult { exit_code: 1, stderr: "handoff: no request was waiting\n" }
     expect Editors.starts() == 0
   })
 }

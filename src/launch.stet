@@ -1,0 +1,139 @@
+// One launch: it leaves a request with each file's project, and sees that somebody answers it.
+import error
+import exec
+import io
+import system
+import tasks
+import ./mailbox { Answer, Mailbox, Posted }
+import ./projects
+import ./protocol
+
+// `app` is an absolute path.
+pub data Options { home: Path, app: Text }
+
+// A launch polls, since nothing wakes it when a lock is dropped. It starts fast and slows down.
+const first_pause = 1ms
+const longest_pause = 100ms
+
+// How many of a launch's owners may fail in a row before it gives up. Without a limit, an
+// application that always crashes would be started forever.
+const max_failed_starts = 3
+
+// Returns whether every file was opened. One that fails doesn't stop the others.
+pub fn open_files(options: Options, files: [Path]) -> Bool {
+  var finder = projects.Finder.new(), by_root = Map<Text, List<Text>>(), is_ok = true
+  for file in files {
+    location = finder.locate(file) catch e {
+      Log.line("handoff: {e}")
+      is_ok = false
+      continue
+    }
+
+    by_root.get_or_insert(location.root, []).push(location.path)
+  }
+
+  // Each project has a task, so that a slow copy holds up only its own files.
+  results = tasks.map(by_root.keys(), root => {
+    hand_over(options, root, by_root[root]) catch e {
+      Log.line("handoff: {root}: {e}")
+      false
+    }
+  })
+
+  is_ok and not results.has(false)
+}
+
+// A request to one project.
+type Handover { options: Options, root: Text, paths: List<Text>, mailbox: Mailbox, posted: Posted }
+
+// Why a launch stopped waiting for answers.
+type Ending = answered | no_copy
+
+fn hand_over(options: Options, root: Str, paths: [Text]) -> Bool {
+  mailbox = Mailbox.open(options.home, options.app, root)
+  posted = mailbox.post(paths)
+  handover = Handover { options, root, paths, mailbox, posted }
+  is_ok = handover.report_answers(handover.await_answers())
+  handover.mailbox.withdraw(take handover.posted)
+  is_ok
+}
+
+// Waits until each file has an answer, and starts an owner whenever the project has none. That
+// covers both the first launch and a copy that quits without reading the request.
+fn Handover.await_answers(self) -> Ending {
+  var answered = 0, failed_starts = 0, started: exec.ChildId? = none, pause = first_pause
+  while answered < @paths.size {
+    if @posted.answer(answered) is not none {
+      answered += 1
+      failed_starts = 0
+    } else if started is some(owner) and Exec.has_ended(owner) {
+      if exec.wait_for_end(owner) is not :exited(0) { failed_starts += 1 }
+      started = none
+    } else if started is none and @mailbox.is_vacant() {
+      if failed_starts == max_failed_starts { return :no_copy }
+      started = @start_owner()
+      pause = first_pause
+    } else {
+      back_off(edit pause)
+    }
+  }
+
+  :answered
+}
+
+fn back_off(edit pause: Duration) {
+  _ = tasks.sleep(pause)
+  pause = min(pause * 2, longest_pause)
+}
+
+// Starts a copy of this program that outlives the launch, and holds none of its streams open.
+// Several launches may do so at once, and the project's lock then picks one.
+fn Handover.start_owner(self) -> exec.ChildId {
+  options = exec.Start {
+    error: :file(@mailbox.log(), :append),
+    folder: "/",
+    group: :new_session,
+    argv0: "handoff",
+    settings: [exec.any_env("HANDOFF_DIR", @options.home.display())],
+  }
+
+  (app, root) = (exec.any_argument(@options.app), exec.any_argument(@root))
+  match exec.start_detached("/proc/self/exe own --app={app} -- {root}", options) {
+    :started(owner) => owner
+    :not_runnable => fail error.other("an owner can't be run")
+    :failed(reason) => fail error.other("an owner didn't start: {reason}")
+  }
+}
+
+// Prints which copy took each file, and returns whether all were taken.
+fn Handover.report_answers(self, ending: Ending) -> Bool {
+  var lines = List<u8>(), is_ok = true
+  for index, path in @paths {
+    answer = @posted.answer(index) else {
+      Log.line("handoff: {path}: {@why_unanswered(ending)}")
+      is_ok = false
+      continue
+    }
+
+    if answer.state is :refused(reason) {
+      Log.line("handoff: {path}: copy {answer.copy_id} refused it: {reason}")
+      is_ok = false
+    } else {
+      lines.extend(@line("opened", answer, path))
+    }
+  }
+
+  io.write_stdout(lines)
+  is_ok
+}
+
+fn Handover.why_unanswered(self, ending: Ending) -> LogLine {
+  match ending {
+    :no_copy => "{max_failed_starts} copies ended without taking it. See {@mailbox.log()}"
+    :answered => "its answer was removed"
+  }
+}
+
+fn Handover.line(self, event: Str, answer: Answer, path: Str) -> List<u8> {
+  concat(["{event}\t{answer.copy_id}\t", protocol.field(@root), "\t", protocol.field(path), "\n"])
+}
