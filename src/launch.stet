@@ -9,7 +9,7 @@ import ./projects
 import ./protocol
 
 // `app` is an absolute path.
-pub data Options { home: Path, app: Text }
+pub data Options { home: Path, app: Text, waits_for_close: Bool }
 
 // A launch polls, since nothing wakes it when a lock is dropped. It starts fast and slows down.
 const first_pause = 1ms
@@ -19,7 +19,8 @@ const longest_pause = 100ms
 // application that always crashes would be started forever.
 const max_failed_starts = 3
 
-// Returns whether every file was opened. One that fails doesn't stop the others.
+// Returns whether every file was opened, and closed too if that's awaited. One that fails doesn't
+// stop the others.
 pub fn open_files(options: Options, files: [Path]) -> Bool {
   var finder = projects.Finder.new(), by_root = Map<Text, List<Text>>(), is_ok = true
   for file in files {
@@ -53,9 +54,12 @@ fn hand_over(options: Options, root: Str, paths: [Text]) -> Bool {
   mailbox = Mailbox.open(options.home, options.app, root)
   posted = mailbox.post(paths)
   handover = Handover { options, root, paths, mailbox, posted }
-  is_ok = handover.report_answers(handover.await_answers())
+
+  var done = handover.report_answers(handover.await_answers())
+  if options.waits_for_close { done = done.filter(index => handover.report_close(index)) }
+
   handover.mailbox.withdraw(take handover.posted)
-  is_ok
+  done.size == paths.size
 }
 
 // Waits until each file has an answer, and starts an owner whenever the project has none. That
@@ -105,32 +109,56 @@ fn Handover.start_owner(self) -> exec.ChildId {
   }
 }
 
-// Prints which copy took each file, and returns whether all were taken.
-fn Handover.report_answers(self, ending: Ending) -> Bool {
-  var lines = List<u8>(), is_ok = true
+// Prints which copy took each file, and returns the positions of those that were taken.
+fn Handover.report_answers(self, ending: Ending) -> List<Int> {
+  var lines = List<u8>(), taken = List<Int>()
   for index, path in @paths {
     answer = @posted.answer(index) else {
       Log.line("handoff: {path}: {@why_unanswered(ending)}")
-      is_ok = false
       continue
     }
 
     if answer.state is :refused(reason) {
       Log.line("handoff: {path}: copy {answer.copy_id} refused it: {reason}")
-      is_ok = false
     } else {
+      taken.push(index)
       lines.extend(@line("opened", answer, path))
     }
   }
 
   io.write_stdout(lines)
-  is_ok
+  taken
 }
 
 fn Handover.why_unanswered(self, ending: Ending) -> LogLine {
   match ending {
     :no_copy => "{max_failed_starts} copies ended without taking it. See {@mailbox.log()}"
     :answered => "its answer was removed"
+  }
+}
+
+// Waits until a file that was accepted is no longer open, and returns whether it was closed.
+fn Handover.report_close(self, index: Int) -> Bool {
+  (answer, path) = (@await_close(index), @paths[index])
+  if answer.state is not :closed {
+    Log.line("handoff: {path}: copy {answer.copy_id} ended without closing it")
+    return false
+  }
+
+  io.write_stdout(@line("closed", answer, path))
+  true
+}
+
+// Returns the file's last answer, which is still `open` if its owner was killed.
+fn Handover.await_close(self, index: Int) -> Answer {
+  var pause = first_pause, is_owner_gone = false
+  loop {
+    answer = @posted.answer(index) else fail error.other("an answer was removed")
+    if answer.state is not :open or is_owner_gone { return answer }
+
+    // An owner may answer and exit just before this, so the answer is read once more.
+    is_owner_gone = @mailbox.is_vacant()
+    if not is_owner_gone { back_off(edit pause) }
   }
 }
 

@@ -1,4 +1,4 @@
-import server/scenarios { CommandResult, read_file, run_command, wait }
+import server/scenarios { CommandResult, HostProcess, read_file, run_command, start_command, wait }
 import ./machine { Editors, Journal, with_machine }
 
 with scenarios, Editors = Journal.new()
@@ -101,5 +101,57 @@ test "a launch gives up on a file that crashes every copy" {
     expect read_file(log.trim_chars("\""))
       == "handoff: \"/bin/editor\" took no file, and ended with code 3\n".repeat(3)
     expect Editors.starts() == 4 and open("a/y").exit_code == 0
+  })
+}
+
+fn start_waiting(files: Str) -> HostProcess {
+  launch = start_command("open --app editor --wait {files}")
+  expect launch.wait_for_exit(2s) is none
+  launch
+}
+
+test "--wait returns when its file is closed, even for the launch that started the copy" {
+  with_machine(() => {
+    launch = start_waiting("a/brief")
+    opened = launch.stdout()
+    expect opened.starts_with("opened\t") and launch.wait_for_exit(7s) is none
+    expect launch.wait_for_exit(2s) == 0 and Editors.running() == 1
+    expect launch.stdout() == opened + opened.replace("opened", "closed")
+  })
+}
+
+test "--wait waits for all its files, and a clean exit closes them for every launch" {
+  with_machine(() => {
+    (first, second) = (start_waiting("a/x a/brief"), start_waiting("a/x"))
+    expect first.wait_for_exit(20s) is none and second.exit_code() is none
+    expect open("a/quit").exit_code == 0
+    expect first.wait_for_exit(11s) == 0 and second.wait_for_exit(1s) == 0
+  })
+}
+
+test "--wait fails if the copy crashes" {
+  with_machine(() => {
+    launch = start_waiting("a/x")
+    id = copy_of(open("a/crash"))
+    expect launch.wait_for_exit(11s) == 1
+    expect launch.stderr() == "handoff: /here/a/x: copy {id} ended without closing it\n"
+  })
+}
+
+test "--wait follows its file to the next copy" {
+  with_machine(() => {
+    first = copy_of(open("a/quit"))
+    launch = open("--wait a/brief")
+    id = copy_of(launch)
+    expect id != first and launch.stdout.ends_with("closed\t{id}\t/here/a\t/here/a/brief\n")
+  })
+}
+
+test "a launch that's killed while it waits for a copy leaves nothing to open later" {
+  with_machine(() => {
+    _ = open("a/quit")
+    start_waiting("a/x").signal(:kill)
+    expect open("a/y").exit_code == 0
+    expect Editors.opened() == ["1 /here/a/quit", "2 /here/a/y"]
   })
 }

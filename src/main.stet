@@ -15,12 +15,13 @@ type Handoff =
 
 data Open {
   app: cli.Setting,  // the application, as a path or a name in PATH
+  wait: Bool,        // return only when the files have been closed
 }
 
 data Own { app: cli.Setting }
 
 Handoff is cli.Cli
-Open is cli.Cli { app as "--app PROGRAM" }
+Open is cli.Cli { app as "--app PROGRAM", wait as "-w --wait" }
 Own is cli.Cli { app as "--app PROGRAM" }
 
 // Returns the folder that holds the mailboxes.
@@ -45,7 +46,8 @@ fn open(files: [cli.File], options: Open) -> u8 {
   // A link to the program is left alone, since vi and view may be one file and two applications.
   app = projects.in_real_folder(program.display())
   paths: List<Path> = if files.is_empty() { ["."] } else { files.map(file => file.path()) }
-  if launch.open_files(launch.Options { home: home_folder(), app }, paths) { 0 } else { 1 }
+  launch_options = launch.Options { home: home_folder(), app, waits_for_close: options.wait }
+  if launch.open_files(launch_options, paths) { 0 } else { 1 }
 }
 
 fn run(command: Handoff) -> u8 {

@@ -5,7 +5,7 @@ import exec
 import streams
 import system
 import tasks
-import ./mailbox { Answer, Mailbox, Ticket }
+import ./mailbox { Answer, Entry, Mailbox, Ticket }
 import ./protocol
 import ./tabs { Tabs, Update }
 
@@ -135,11 +135,21 @@ fn Owner.read_inbox(edit self) {
 
 fn Owner.take_up(edit self, name: Str) {
   entries = @mailbox.read_request(name) else return
-  @known.add(name)
+
+  // An earlier owner was killed with these open, and their launch may not have seen it go.
   for entry in entries {
-    if entry.answer is none {
-      @tabs.offer(protocol.name_of(entry.path), entry.ticket)
-      @unsent.extend(protocol.open_line(entry.path))
+    if entry.answer is some(answer) and answer.state is :open {
+      @mailbox.save_answer(entry.ticket, Answer { ..answer, state: :lost })
     }
   }
+
+  @known.add(name)
+  for entry in entries {
+    if entry.answer is none { @offer(entry) }
+  }
+}
+
+fn Owner.offer(edit self, entry: Entry) {
+  @tabs.offer(protocol.name_of(entry.path), entry.ticket)
+  @unsent.extend(protocol.open_line(entry.path))
 }

@@ -53,3 +53,17 @@ test "a second owner gives way" {
     expect Editors.starts() == 1
   })
 }
+
+test "what a killed owner had open is marked as lost, and only the rest is offered again" {
+  with_machine(() => {
+    posted = post(["brief", "x"])
+    first = start_command(own_a)
+    wait(1s)
+    first.signal(:kill)
+
+    _ = start_command(own_a)
+    wait(2s)
+    expect state_of(posted, 0) == :lost and state_of(posted, 1) == :open
+    expect Editors.opened() == ["1 /here/a/brief", "2 /here/a/x"]
+  })
+}
