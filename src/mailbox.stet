@@ -50,6 +50,7 @@ pub fn Mailbox.try_lock(self, wait: Duration) -> io.Lock? { try_lock(@folder, wa
 // Whether the project had no owner at some moment during this call.
 pub fn Mailbox.is_vacant(self) -> Bool { @try_lock(0s) is not none }
 
+pub fn Mailbox.inbox(self) -> Path { "{@path}/inbox" }
 pub fn Mailbox.log(self) -> Path { "{@path}/log" }
 
 fn try_lock(folder: io.Folder, wait: Duration) -> io.Lock? {

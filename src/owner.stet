@@ -2,22 +2,24 @@
 import children
 import error
 import exec
+import sockets
 import streams
 import system
 import tasks
+import ./doorbell { Doorbell }
 import ./mailbox { Answer, Entry, Mailbox, Ticket }
 import ./protocol
 import ./tabs { Tabs, Update }
 
 // A launch takes a free lock for a moment, to see that it's free. An owner outwaits that.
 const lock_wait = 1s
-const poll_interval = 50ms
 
 // The key of the application, which is the owner's only child.
 const app_key = 0
 
 type Owner {
   mailbox: Mailbox,
+  doorbell: Doorbell,
   tabs: Tabs,
   // The requests in the inbox that have been read.
   known: Set<Text> = Set(),
@@ -35,11 +37,15 @@ pub fn own(home: Path, app: Setting, root: Path) {
   _lock = mailbox.try_lock(lock_wait) else return
   mailbox.sweep_drafts()
 
-  var owner = Owner { mailbox, tabs: Tabs.new() }
+  doorbell = Doorbell.new(mailbox.inbox())
+  var owner = Owner { mailbox, doorbell, tabs: Tabs.new() }
   owner.read_inbox()
   if owner.unsent.is_empty() { fail error.other("no request was waiting") }
 
-  status = owner.serve(start_app(app, root))
+  status = sockets.receive_signals([:term, :int, :hup], signals => {
+    owner.serve(start_app(app, root), signals)
+  })
+
   if not owner.has_answered {
     fail error.other("{app} took no file, and {describe(status)}")
   }
@@ -71,7 +77,7 @@ fn start_app(app: Setting, root: Path) -> exec.Child {
   }
 }
 
-fn Owner.serve(edit self, take child: exec.Child) -> exec.ExitStatus {
+fn Owner.serve(edit self, take child: exec.Child, signals: sockets.SignalQueue) -> exec.ExitStatus {
   copy_id = Exec.pid(child)
   var running = children.Children<Int>.new(system.no_limit)
   _ = running.add(app_key, :started(child))
@@ -80,7 +86,14 @@ fn Owner.serve(edit self, take child: exec.Child) -> exec.ExitStatus {
   loop {
     // If the application has closed its input, these requests stay in the inbox for the next copy.
     _ = running.send(app_key, replace(edit @unsent, []))
-    tasks.limit_waits(poll_interval, () => running.wait())
+    (_, is_watching, signal) =
+      tasks.race(() => running.wait(), () => @doorbell.wait(), () => signals.next())
+    if not is_watching { @doorbell = Doorbell.polling() }
+
+    // The application decides whether to quit, and the owner keeps the lock until it has.
+    if signal is some(kind) and running.child(app_key) is some(app) {
+      _ = Exec.signal(app, kind, false)
+    }
 
     while running.next() is some(event) {
       match take event {

@@ -67,3 +67,27 @@ test "what a killed owner had open is marked as lost, and only the rest is offer
     expect Editors.opened() == ["1 /here/a/brief", "2 /here/a/x"]
   })
 }
+
+test "an owner notices a request at once, or soon if it can't watch the inbox" {
+  with_machine(() => {
+    can_watch = each(true, false)
+    if not can_watch { main_host().edit_disk(disk => disk.max_watches = 0) }
+    _first = post(["x"])
+    _ = start_command(own_a)
+    wait(each(1000ms, 1025ms))  // One of these would come just after a poll.
+
+    second = post(["y"])
+    wait(if can_watch { 20ms } else { 100ms })
+    expect state_of(second, 0) == :open
+  })
+}
+
+test "a signal to the owner goes to the application, and the owner reports how that ended" {
+  with_machine(() => {
+    posted = post(["x"])
+    owner = start_command(own_a)
+    wait(1s)
+    owner.signal(each(:term, :int, :hup))
+    expect owner.wait_for_exit(1s) == 0 and state_of(posted, 0) == :lost
+  })
+}
