@@ -9,7 +9,7 @@ import ./projects
 import ./protocol
 
 // `app` is an absolute path.
-pub data Options { home: Path, app: Text, waits_for_close: Bool }
+pub data Options { home: Path, app: Text, waits_for_close: Bool, timeout: Duration }
 
 // A launch polls, since nothing wakes it when a lock is dropped. It starts fast and slows down.
 const first_pause = 1ms
@@ -48,7 +48,7 @@ pub fn open_files(options: Options, files: [Path]) -> Bool {
 type Handover { options: Options, root: Text, paths: List<Text>, mailbox: Mailbox, posted: Posted }
 
 // Why a launch stopped waiting for answers.
-type Ending = answered | no_copy
+type Ending = answered | no_copy | timed_out
 
 fn hand_over(options: Options, root: Str, paths: [Text]) -> Bool {
   mailbox = Mailbox.open(options.home, options.app, root)
@@ -65,11 +65,14 @@ fn hand_over(options: Options, root: Str, paths: [Text]) -> Bool {
 // Waits until each file has an answer, and starts an owner whenever the project has none. That
 // covers both the first launch and a copy that quits without reading the request.
 fn Handover.await_answers(self) -> Ending {
+  began = Clock.monotonic()
   var answered = 0, failed_starts = 0, started: exec.ChildId? = none, pause = first_pause
   while answered < @paths.size {
     if @posted.answer(answered) is not none {
       answered += 1
       failed_starts = 0
+    } else if Clock.monotonic() - began >= @options.timeout {
+      return :timed_out
     } else if started is some(owner) and Exec.has_ended(owner) {
       if exec.wait_for_end(owner) is not :exited(0) { failed_starts += 1 }
       started = none
@@ -133,6 +136,7 @@ fn Handover.report_answers(self, ending: Ending) -> List<Int> {
 fn Handover.why_unanswered(self, ending: Ending) -> LogLine {
   match ending {
     :no_copy => "{max_failed_starts} copies ended without taking it. See {@mailbox.log()}"
+    :timed_out => "no copy took it in {@options.timeout}, though one still may"
     :answered => "its answer was removed"
   }
 }

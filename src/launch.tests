@@ -155,3 +155,58 @@ test "a launch that's killed while it waits for a copy leaves nothing to open la
     expect Editors.opened() == ["1 /here/a/quit", "2 /here/a/y"]
   })
 }
+
+test "--timeout limits the wait for acceptance, and not the wait for a close" {
+  with_machine(() => {
+    expect open("--wait --timeout 2s a/brief").exit_code == 0
+    _ = open("a/quit")
+    expect open("--timeout 2s a/x") == CommandResult {
+      exit_code: 1,
+      stderr: "handoff: /here/a/x: no copy took it in 2s, though one still may\n",
+    }
+
+    expect open("--timeout 0s a/x").exit_code == 2
+    expect open("a/y").exit_code == 0 and Editors.opened().last() == "2 /here/a/y"
+    expect Editors.opened().size == 3
+  })
+}
+
+// Starts launches under faults. They may be held up meanwhile, as by a disk with no room for their
+// answers, but have to end once the faults are over. Returns their exit codes.
+fn launch_under_faults(arguments: [Str]) -> List<Int> {
+  launches = simulate(() => {
+    started = arguments.map(words => start_command("open --app editor --timeout 30s {words}"))
+    for launch in started { _ = launch.wait_for_exit(15s) }
+    started
+  })
+
+  launches.map(launch => launch.wait_for_exit(1m) else panic("a launch never ended"))
+}
+
+test "whatever fails, a launch ends, and succeeds only if its file was opened" {
+  set_time_limit(120s)
+  with_machine(() => {
+    _ = open("a/quit")
+    wait(9900ms)
+    codes = launch_under_faults(["a/x", "a/y"])
+    for at, file in ["/here/a/x", "/here/a/y"] {
+      if codes[at] == 0 { expect Editors.opened().any(line => line.ends_with(file)) }
+    }
+
+    // Nothing blocks the next launch. A copy that hung may still open what it had been sent, but
+    // nothing is left for the copy after it.
+    expect open("a/quit").exit_code == 0
+    settled = Editors.opened().size
+    expect open("a/z").exit_code == 0
+    wait(5s)
+    expect Editors.opened()[settled..] == ["{Editors.starts()} /here/a/z"]
+  })
+}
+
+test "whatever fails, --wait ends, and succeeds only after its file was closed" {
+  set_time_limit(120s)
+  with_machine(() => {
+    began = Clock.monotonic()
+    if launch_under_faults(["--wait a/brief"]) == [0] { expect Clock.monotonic() - began >= 10s }
+  })
+}

@@ -2,10 +2,8 @@
 import file_details
 import io
 import tasks
-import server/scenarios { main_host, read_file }
+import server/scenarios { main_host }
 import ./main
-
-pub const editor: Str = "/bin/editor"
 
 // What the editors have done. A copy is known here by the order in which it started.
 pub shared port Editors = Journal { start, open, stop, starts, running, most_running, opened }
@@ -63,17 +61,21 @@ fn edit_files(number: Int) -> u8 {
   0
 }
 
+fn install_editor() {
+  file_details.chmod("/bin/editor", 0o755)
+  io.sync("/bin/editor")  // A simulated power cut would otherwise undo that.
+}
+
 // Runs a scene, in which the owner and the editor are processes of their own.
 pub fn with_machine(scene: fn()) {
   scenarios.run(
     main.main,
     autostart: false,
     settings: ["HANDOFF_DIR=/run/handoff", "PATH=/bin"],
-    files: [("a/.git", ""), ("a/inner/.git", ""), ("b/.git", ""), (editor, "#!")],
+    files: [("a/.git", ""), ("a/inner/.git", ""), ("b/.git", ""), ("/bin/editor", "#!")],
     other_programs: name => if name.ends_with("editor") { run_editor() } else { main.main() },
     () => {
-      main_host()
-        .run_function(() => file_details.chmod("/bin/editor", 0o755) catch e { panic("{e}") })
+      main_host().run_function(() => install_editor() catch e { panic("{e}") })
       scene()
     },
   )

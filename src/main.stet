@@ -14,14 +14,21 @@ type Handoff =
   | own(root: cli.File, Own)           // be a project's owner, which `open` starts for you
 
 data Open {
-  app: cli.Setting,  // the application, as a path or a name in PATH
-  wait: Bool,        // return only when the files have been closed
+  app: cli.Setting,   // the application, as a path or a name in PATH
+  wait: Bool,         // return only when the files have been closed
+  timeout: Timeout?,  // fail if a file hasn't been accepted in this time
 }
+
+type Timeout = Duration where it > 0s, "has to be above 0s"
 
 data Own { app: cli.Setting }
 
 Handoff is cli.Cli
-Open is cli.Cli { app as "--app PROGRAM", wait as "-w --wait" }
+
+Open is cli.Cli {
+  app as "--app PROGRAM", wait as "-w --wait", timeout as "--timeout DURATION"
+}
+
 Own is cli.Cli { app as "--app PROGRAM" }
 
 // Returns the folder that holds the mailboxes.
@@ -46,7 +53,13 @@ fn open(files: [cli.File], options: Open) -> u8 {
   // A link to the program is left alone, since vi and view may be one file and two applications.
   app = projects.in_real_folder(program.display())
   paths: List<Path> = if files.is_empty() { ["."] } else { files.map(file => file.path()) }
-  launch_options = launch.Options { home: home_folder(), app, waits_for_close: options.wait }
+  launch_options = launch.Options {
+    home: home_folder(),
+    app,
+    waits_for_close: options.wait,
+    timeout: options.timeout else forever,
+  }
+
   if launch.open_files(launch_options, paths) { 0 } else { 1 }
 }
 

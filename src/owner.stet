@@ -13,6 +13,7 @@ import ./tabs { Tabs, Update }
 
 // A launch takes a free lock for a moment, to see that it's free. An owner outwaits that.
 const lock_wait = 1s
+const retry_interval = 1s
 
 // The key of the application, which is the owner's only child.
 const app_key = 0
@@ -28,6 +29,8 @@ type Owner {
   unsaved: Map<Ticket, Answer> = Map(),
   // Whether this copy has accepted or refused any file.
   has_answered: Bool = false,
+  // The disk's failures in the latest round.
+  troubles: List<Text> = [],
 }
 
 // Runs one copy of `app` until it exits, unless the project already has an owner.
@@ -39,7 +42,7 @@ pub fn own(home: Path, app: Setting, root: Path) {
 
   doorbell = Doorbell.new(mailbox.inbox())
   var owner = Owner { mailbox, doorbell, tabs: Tabs.new() }
-  owner.read_inbox()
+  owner.log_new(owner.read_inbox())
   if owner.unsent.is_empty() { fail error.other("no request was waiting") }
 
   status = sockets.receive_signals([:term, :int, :hup], signals => {
@@ -77,7 +80,10 @@ fn start_app(app: Setting, root: Path) -> exec.Child {
   }
 }
 
+// This mustn't fail, since that would kill an application that may have unsaved work.
 fn Owner.serve(edit self, take child: exec.Child, signals: sockets.SignalQueue) -> exec.ExitStatus {
+  claim succeeds
+
   copy_id = Exec.pid(child)
   var running = children.Children<Int>.new(system.no_limit)
   _ = running.add(app_key, :started(child))
@@ -86,8 +92,9 @@ fn Owner.serve(edit self, take child: exec.Child, signals: sockets.SignalQueue) 
   loop {
     // If the application has closed its input, these requests stay in the inbox for the next copy.
     _ = running.send(app_key, replace(edit @unsent, []))
+    patience = if @troubles.is_empty() { forever } else { retry_interval }
     (_, is_watching, signal) =
-      tasks.race(() => running.wait(), () => @doorbell.wait(), () => signals.next())
+      tasks.race(() => running.wait(), () => @doorbell.wait(), () => signals.next(patience))
     if not is_watching { @doorbell = Doorbell.polling() }
 
     // The application decides whether to quit, and the owner keeps the lock until it has.
@@ -100,15 +107,14 @@ fn Owner.serve(edit self, take child: exec.Child, signals: sockets.SignalQueue) 
         :output(_, bytes) => @hear(edit lines, bytes, copy_id)
         :exited(_, ending) => {
           @note(@tabs.at_exit(ending.status is :exited(0)), copy_id)
-          @save_answers()
+          @log_new(@save_answers())
           return ending.status
         }
         :error(_, _) | :writable(_) => {}
       }
     }
 
-    @save_answers()
-    @read_inbox()
+    @log_new(@save_answers() + @read_inbox())
   }
 }
 
@@ -128,22 +134,47 @@ fn Owner.note(edit self, updates: [Update], copy_id: Int) {
   }
 }
 
-fn Owner.save_answers(edit self) {
+// Returns the failures. An answer that couldn't be saved is kept for the next round.
+fn Owner.save_answers(edit self) -> List<Text> {
+  var failures = List<Text>()
   for ticket in @unsaved.keys() {
-    @mailbox.save_answer(ticket, @unsaved[ticket])
+    @mailbox.save_answer(ticket, @unsaved[ticket]) catch e {
+      failures.push("{e}")
+      continue
+    }
+
     @unsaved.swap_remove(ticket)
     @has_answered = true
   }
+
+  failures
 }
 
-// Takes up the new requests, and forgets those whose launches have gone.
-fn Owner.read_inbox(edit self) {
-  names = @mailbox.request_names()
+// Takes up the new requests, and forgets those whose launches have gone. Returns the failures.
+fn Owner.read_inbox(edit self) -> List<Text> {
+  names = @mailbox.request_names() catch e { return ["{e}"] }
   listed = Set.of(names)
   @known.retain(name => listed.has(name))
+
+  var failures = List<Text>()
   for name in names {
-    if @known.has(name) { _ = @mailbox.keep_if_awaited(name) } else { @take_up(name) }
+    if @known.has(name) {
+      _ = @mailbox.keep_if_awaited(name) catch e { failures.push("{e}") }
+    } else {
+      @take_up(name) catch e { failures.push("{e}") }
+    }
   }
+
+  failures
+}
+
+// Keeps a round's failures, and logs them unless the last round had the same.
+fn Owner.log_new(edit self, take failures: List<Text>) {
+  if failures != @troubles {
+    for failure in failures { Log.line("handoff: {system.unquoted_line(failure)}") }
+  }
+
+  @troubles = failures
 }
 
 fn Owner.take_up(edit self, name: Str) {

@@ -1,4 +1,6 @@
-import server/scenarios { CommandResult, main_host, run_command, start_command, wait }
+import server/scenarios {
+  CommandResult, main_host, run_command, set_disk_fault, start_command, wait,
+}
 import ./machine { Editors, Journal, with_machine }
 import ./mailbox { Posted, State }
 
@@ -89,5 +91,22 @@ test "a signal to the owner goes to the application, and the owner reports how t
     wait(1s)
     owner.signal(each(:term, :int, :hup))
     expect owner.wait_for_exit(1s) == 0 and state_of(posted, 0) == :lost
+  })
+}
+
+test "a full disk doesn't end the application, and its answers are saved once there's room" {
+  with_machine(() => {
+    posted = post(["brief"])
+    owner = start_command(own_a)
+    wait(1s)
+
+    set_disk_fault(:full)
+    wait(20s)
+    expect state_of(posted, 0) == :open and Editors.running() == 1
+    expect owner.stderr().lines().size == 1
+
+    set_disk_fault(:ok)
+    wait(2s)
+    expect state_of(posted, 0) == :closed
   })
 }
