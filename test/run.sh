@@ -1,6 +1,118 @@
-#!/bin/sh
-# Tests the built program, $PROGRAM. It runs in an empty folder.
-set -eu
+#!/bin/bash
+# Tests the built program, $PROGRAM, with real files, processes and signals.
+set -eu -o pipefail
 
-mkdir -p app/.git app/src
-test "$(cd app/src && "$PROGRAM" root a.c)" = "$(pwd -P)/app"
+top=$(pwd -P)
+export HANDOFF_DIR=$top/mailboxes JOURNAL=$top/journal
+
+# A file's name tells this editor what to do. It quits by itself after a while.
+cat > editor <<'END'
+#!/bin/bash
+trap 'echo "$$ hung up" >> "$JOURNAL"; exit 1' HUP
+trap 'echo "$$ is quitting" >> "$JOURNAL"; sleep 0.5; exit 0' TERM
+echo $$ >> "$JOURNAL.copies"
+while IFS= read -r -t 30 line; do
+  name=${line#open }
+  printf '%s %s %b\n' $$ "$PWD" "$name" >> "$JOURNAL"
+  printf 'opened %s\n' "$name"
+  case $name in
+    */brief) printf 'closed %s\n' "$name" ;;
+    */spawn) sleep 30 & echo $! > "$JOURNAL.helper"; exit ;;
+    */quit) exit ;;
+  esac
+done
+sleep 1  # If the owner was killed, its signal comes just after the end of the input.
+END
+chmod +x editor
+
+# Stops the editors that are still running. An id may have been reused, so their folder is checked.
+stop_editors() {
+  for id in $(cat "$JOURNAL.copies" "$JOURNAL.helper" 2> /dev/null); do
+    if [[ $(readlink "/proc/$id/cwd") == "$top"/* ]]; then kill "$id" 2> /dev/null || true; fi
+  done
+}
+trap stop_editors EXIT
+
+open() { "$PROGRAM" open --app "$top/editor" --timeout 20s "$@"; }
+copy_for() { open "$@" | cut -f 2; }
+owner_of() { awk '/^PPid/ { print $2 }' "/proc/$1/status"; }
+fail() { echo "line ${BASH_LINENO[0]}: $*"; exit 1; }
+
+# expect_other_copy COPY FILE
+expect_other_copy() {
+  other=$(copy_for "$2")
+  if [ "$other" = "$1" ]; then fail "$2 went to copy $1"; fi
+}
+
+wait_for() {
+  for _ in $(seq 200); do
+    if "$@"; then return; fi
+    sleep 0.1
+  done
+  fail "still not true: $*"
+}
+
+# Starts a launch that waits for a file, and sets $waiter and $copy.
+start_waiter() {
+  rm -f waiter.out
+  open --wait "$1" > waiter.out 2> waiter.err &
+  waiter=$!
+  wait_for test -s waiter.out
+  copy=$(cut -f 2 waiter.out)
+}
+
+mkdir -p a/.git a/src a/inner/.git
+ln -s a/src shortcut
+
+# A relative path is read from the caller's folder, and the copy runs in the root.
+first=$(cd a/src && copy_for x)
+test "$(cd shortcut && open ../y)" = "opened	$first	$top/a	$top/a/y"
+test "$(cat journal)" = "$first $top/a $top/a/src/x
+$first $top/a $top/a/y"
+(cd a && expect_other_copy "$first" inner/x)
+test "$("$PROGRAM" root shortcut/x)" = "$top/a"
+test "$(stat -c %a mailboxes)" = 700
+
+# Odd names arrive whole, in a file and in a root.
+for name in $'two\nopen lines' $'tab\tand \\0012' $'not \xff text' '-n' 'ends ' '*'; do
+  mkdir -p "./$name/.git"
+  : > journal
+  id=$(copy_for -- "$name/$name")
+  test "$(cat journal)" = "$id $top/$name $top/$name/$name"
+done
+
+# --wait returns at a close, while the copy goes on.
+test "$(open --wait a/brief | cut -f 1,2)" = "opened	$first
+closed	$first"
+
+# SIGTERM to the owner reaches the copy. A launch meanwhile goes to the next one.
+start_waiter a/x
+kill "$(owner_of "$copy")"
+wait_for grep -q "$copy is quitting" journal
+expect_other_copy "$copy" a/y
+wait $waiter
+
+# A killed owner leaves no stale lock, its copy gets SIGHUP, and a waiting launch is told.
+start_waiter a/x
+kill -9 "$(owner_of "$copy")"
+if wait $waiter; then fail "a file of a killed owner counted as closed"; fi
+grep -q "copy $copy ended without closing it" waiter.err
+wait_for grep -q "$copy hung up" journal
+expect_other_copy "$copy" a/y
+
+# A program that the copy started isn't killed when that quits, and doesn't keep the project.
+old=$(open --wait a/spawn | tail -n 1 | cut -f 2)
+expect_other_copy "$old" a/y
+kill -0 "$(cat journal.helper)"
+
+# If the mailboxes are removed, the old copy runs on and a new one takes over.
+old=$(copy_for a/x)
+rm -r mailboxes
+new=$(copy_for a/x)
+test "$new" != "$old"
+test "$(copy_for a/y)" = "$new"
+kill -0 "$old"
+
+# An application that can't start is given up on.
+if "$PROGRAM" open --app false a/x 2> err; then fail "false opened a file"; fi
+grep -q '3 copies ended without taking it' err
