@@ -16,6 +16,8 @@ import json { Json }
 import sha256
 import system
 
+const max_old_log_bytes = 1 << 20
+
 // What has become of a file. It's `lost` if the copy ended badly while it had the file open.
 pub type State = open | closed | lost | refused(Text)
 
@@ -39,7 +41,10 @@ pub type Mailbox { folder: io.Folder, pub readonly path: Path }
 pub fn Mailbox.open(home: Path, app: Str, root: Str) -> Mailbox {
   key = codec.hex(sha256.sha256(concat([app, "\0", root])))
   io.make_private_folders(home, durable: false)
+
+  // Whoever can read a folder can lock it, so this one is private even if `home` wasn't made here.
   path: Path = "{home}/{key}"
+  io.make_private_folders(path, durable: false)
   for part in ["drafts", "inbox"] { io.make_folders("{path}/{part}", durable: false) }
   Mailbox { folder: io.Folder.open_to_edit(path), path }
 }
@@ -52,6 +57,13 @@ pub fn Mailbox.is_vacant(self) -> Bool { @try_lock(0s) is not none }
 
 pub fn Mailbox.inbox(self) -> Path { "{@path}/inbox" }
 pub fn Mailbox.log(self) -> Path { "{@path}/log" }
+
+// Empties the log if earlier copies have made it large. Those who have it open only append to it.
+pub fn Mailbox.trim_log(self) {
+  if @folder.stat("log") is some(log) and log.size > max_old_log_bytes {
+    @folder.open_to_write("log", create: false).resize(0)
+  }
+}
 
 fn try_lock(folder: io.Folder, wait: Duration) -> io.Lock? {
   folder.lock(wait) catch io.Error { reason: :busy, .. } { none }

@@ -1,4 +1,5 @@
 import clock { FakeRandom }
+import file_details
 import system { FakeDisk }
 import tasks
 
@@ -67,4 +68,16 @@ test "if the folder is removed, its launch is told and its owner sees no new req
 
   expect posted.answer(0) fails io.Error { reason: :missing, .. }
   expect first.request_names() == []
+}
+
+test "a mailbox is private, even in a folder that others can read" {
+  io.make_folders("/run/handoff")
+  expect file_details.metadata(project().path, true)?.mode == 0o700
+}
+
+test "a log is kept until it's over 1 MiB" {
+  size = each(1 << 20, (1 << 20) + 1)
+  io.save(project().log(), List.filled(size, u8('x')))
+  project().trim_log()
+  expect io.read(project().log()).size == if size == 1 << 20 { size } else { 0 }
 }

@@ -1,10 +1,22 @@
 // These tests run the real main on a simulated machine, whose working folder is /here.
-import server/scenarios { CommandResult, run_command }
+import server/scenarios { CommandResult, main_host, run_command }
 
 test "root prints a file's project" with scenarios {
   scenarios.run(main, autostart: false, files: [("app/.git", "")], () => {
     expect run_command("root app/a.c") == CommandResult { stdout: "/here/app\n" }
     expect run_command("root nowhere/a.c")
       == CommandResult { exit_code: 1, stderr: "handoff: \"nowhere/\": no such file or folder\n" }
+  })
+}
+
+test "mailboxes go in HANDOFF_DIR, or else XDG_RUNTIME_DIR, or else HOME" with scenarios {
+  (variables, folder) = each(
+    ("HANDOFF_DIR=/chosen XDG_RUNTIME_DIR=/run HOME=/home", "/chosen"),
+    ("XDG_RUNTIME_DIR=/run HOME=/home", "/run/handoff"),
+    ("HOME=/home", "/home/.local/state/handoff"),
+  )
+  scenarios.run(main, autostart: false, () => {
+    _ = run_command("{variables} own --app /bin/editor /")
+    expect main_host().edit_disk(disk => disk.is_folder(folder))
   })
 }

@@ -38,6 +38,7 @@ type Owner {
 pub fn own(home: Path, app: Setting, root: Path) {
   mailbox = Mailbox.open(home, app, root.display())
   _lock = mailbox.try_lock(lock_wait) else return
+  mailbox.trim_log()
   mailbox.sweep_drafts()
 
   doorbell = Doorbell.new(mailbox.inbox())
