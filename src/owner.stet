@@ -36,6 +36,10 @@ type Owner {
 // Runs one copy of `app` until it exits, unless the project already has an owner.
 // Fails if it got the lock and answered nothing, so that a launch knows to stop starting more.
 pub fn own(home: Path, app: Setting, root: Path) {
+  // An owner runs at most one copy, and only once it has the project's lock.
+  claim before exec.start(_, _) { Mailbox.try_lock returned some(_) }
+  claim exec.start.calls.size <= 1
+
   mailbox = Mailbox.open(home, app, root.display())
   _lock = mailbox.try_lock(lock_wait) else return
   mailbox.trim_log()

@@ -1,3 +1,5 @@
+import io
+import sim
 import server/scenarios {
   CommandResult, main_host, run_command, set_disk_fault, start_command, wait,
 }
@@ -8,12 +10,14 @@ with scenarios, Editors = Journal.new()
 
 const own_a: Str = "own --app /bin/editor /here/a"
 
+fn mailbox_of_a() -> Mailbox {
+  Mailbox.open("/run/handoff", "/bin/editor", "/here/a") catch e { panic("{e}") }
+}
+
 // Plays a launch, which stays for as long as the result is kept.
 fn post(names: [Str]) -> Posted {
   paths: List<Text> = names.map(name => "/here/a/{name}")
-  main_host().run_function(() => {
-    Mailbox.open("/run/handoff", "/bin/editor", "/here/a").post(paths) catch e { panic("{e}") }
-  })
+  main_host().run_function(() => mailbox_of_a().post(paths) catch e { panic("{e}") })
 }
 
 fn state_of(posted: Posted, index: Int) -> State? {
@@ -108,5 +112,30 @@ test "a full disk doesn't end the application, and its answers are saved once th
     set_disk_fault(:ok)
     wait(2s)
     expect state_of(posted, 0) == :closed
+  })
+}
+
+test "a launch that tidies up while the next owner reads doesn't get its file opened again" {
+  with_machine(() => {
+    posted = post(["quit"])
+    expect run_command(own_a).exit_code == 0 and state_of(posted, 0) == :closed
+
+    // At each of the owner's steps in turn, the launch drops its lock and removes the answer.
+    operation = each(1..=60)
+    (_, tidied) = sim.pause_at_file_operation(
+      operation,
+      1m,
+      () => run_command(own_a),
+      _ => {
+        main_host().run_function(() => {
+          expect FileControl.flock(posted.lock.file, :unlock) is :done
+          answer: Path = "{mailbox_of_a().inbox()}/{posted.name}/0"
+          io.remove(answer, durable: false) catch e { panic("{e}") }
+        })
+      },
+    )
+
+    if operation == 60 { expect tidied is none }  // So no step was left out.
+    expect Editors.starts() == 1
   })
 }
