@@ -9,13 +9,42 @@
   lists the markers. Files outside every project share one copy, whose root is `/`.
 - **How does the application take requests?** The spec doesn't say. Here it reads and writes lines,
   and a file counts as accepted only once the application says so.
+- **What if the owner itself is killed?** Its copy gets SIGHUP and the end of its input, and not
+  SIGKILL, so that it can save work. One that ignores both runs on beside its successor, but gets no
+  more files.
 
 ## Rules that must always hold
 1. My file goes to the copy for the nearest project that encloses it, and a relative path means
    what it meant in the folder where I typed it.
-2. However many launches I start at once, a project has one owner and one copy of the application.
+2. However many launches I start at once, a project has one owner, which runs one copy of the
+   application.
 3. If a copy quits as I hand it a file, either it accepted the file or the next copy gets it.
 4. Once I'm told that a copy has my file, no other copy is given that request.
 5. I'm told that my file is closed only when the copy that took it is done with it. If that copy
    crashes, I'm told so, and I'm not left waiting.
 6. No file's name can pose as a second request.
+
+## Other rules that a user would notice
+- A file needn't exist, but its folder has to. A folder can be opened too, and may be its own root.
+  With no file, `open` opens the working folder.
+- A file that fails doesn't stop the others in its launch.
+- A launch prints a project's `opened` lines together, and then its `closed` lines, each in the
+  order of the arguments. Projects come in any order.
+- An application is known by its folder's real path and its own name, so two links to one program
+  are two applications.
+- A copy has the environment of the launch that started it, with HANDOFF_DIR set, and no terminal.
+- Launches meet only if they use the same folder for mailboxes, which has to be an absolute path on
+  a disk that no other machine uses.
+- A launch gives up on a project when three owners in a row that it started have failed or have
+  answered nothing. Its files behind one that crashes every copy fail too.
+- A launch that's killed or times out withdraws its request, but a copy that has been sent the file
+  may still open it.
+- A copy that opens a file and dies before its answer is saved hasn't accepted it, so the next copy
+  opens it again.
+- SIGTERM, SIGINT or SIGHUP to an owner is passed on to its copy. The project stays that copy's
+  until it exits, and launches wait meanwhile.
+- While the disk has no room for a copy's answers, the copy runs on and its launches keep waiting.
+- If a mailbox is removed, its copy runs on and gets no more files, its waiting launches fail, and
+  the next launch starts another copy.
+- Lines from an application that aren't messages go to the log. A new owner empties a log that's
+  over 1 MiB.
