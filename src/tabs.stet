@@ -14,9 +14,21 @@ spec fn tickets_of(by_name: Map<Text, List<Ticket>>, name: Str) -> [Ticket] {
   if by_name.get(name) is some(tickets) { tickets } else { [] }
 }
 
+spec fn subject_of(message: Message) -> Text {
+  match message {
+    :opened(name) | :closed(name) | :refused(name, _) => name
+  }
+}
+
 // Notes that the application has been asked to open `name`.
 pub fn Tabs.offer(edit self, name: Str, ticket: Ticket) {
   claim tickets_of(@offered, name) == tickets_of(old @offered, name) + [ticket]
+  claim every other: Text {
+    if other != name {
+      tickets_of(@offered, other) == tickets_of(old @offered, other)
+    }
+  }
+
   claim identical(@accepted, old @accepted)
 
   @offered.get_or_insert(name, []).push(ticket)
@@ -42,7 +54,17 @@ pub fn Tabs.hear(edit self, message: Message) -> List<Update> {
       and (every at, ticket in tickets_of(old @accepted, name) {
         result[at] == Update { ticket, state: :closed }
       })
+      and tickets_of(@accepted, name).is_empty()
       and identical(@offered, old @offered)
+  }
+
+  // A refusal accepts nothing, and no message changes another file's requests.
+  claim if message is :refused(_, _) { identical(@accepted, old @accepted) }
+  claim every other: Text {
+    if other != subject_of(message) {
+      tickets_of(@offered, other) == tickets_of(old @offered, other)
+        and tickets_of(@accepted, other) == tickets_of(old @accepted, other)
+    }
   }
 
   // Nobody is told that a file is closed for any other reason.
