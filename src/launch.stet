@@ -96,6 +96,9 @@ fn back_off(edit pause: Duration) {
 // Starts a copy of this program that outlives the launch, and holds none of its streams open.
 // Several launches may do so at once, and the project's lock then picks one.
 fn Handover.start_owner(self) -> exec.ChildId {
+  // Otherwise Ctrl-C at this launch, or closing its terminal, would end everyone's copy.
+  claim before exec.start_detached(_, start) { start.group is :new_session }
+
   options = exec.Start {
     error: :file(@mailbox.log(), :append),
     folder: "/",

@@ -1,6 +1,7 @@
 #!/bin/bash
 # Tests the built program, $PROGRAM, with real files, processes and signals.
 set -eu -o pipefail
+trap 'echo "line $LINENO failed: $BASH_COMMAND"' ERR
 
 top=$(pwd -P)
 export HANDOFF_DIR=$top/mailboxes JOURNAL=$top/journal
@@ -36,6 +37,7 @@ trap stop_editors EXIT
 open() { "$PROGRAM" open --app "$top/editor" --timeout 20s "$@"; }
 copy_for() { open "$@" | cut -f 2; }
 owner_of() { awk '/^PPid/ { print $2 }' "/proc/$1/status"; }
+session_of() { cut -d ' ' -f 6 "/proc/$1/stat"; }
 fail() { echo "line ${BASH_LINENO[0]}: $*"; exit 1; }
 
 # expect_other_copy COPY FILE
@@ -84,6 +86,31 @@ done
 # --wait returns at a close, while the copy goes on.
 test "$(open --wait a/brief | cut -f 1,2)" = "opened	$first
 closed	$first"
+
+# A terminal sends Ctrl-C and its hangup to a job's whole group. They end the launch that started a
+# copy, and leave that copy running.
+for signal in INT HUP; do
+  mkdir -p $signal/.git
+  rm -f waiter.out
+  set -m  # The launch becomes a job with its own group, as at a prompt.
+  env --default-signal "$PROGRAM" open --app ./editor --wait $signal/x \
+    <> waiter.in > waiter.out 2> waiter.err 7> waiter.extra &
+  waiter=$!
+  set +m
+  wait_for test -s waiter.out
+  copy=$(cut -f 2 waiter.out)
+  owner=$(owner_of "$copy")
+
+  kill -$signal -- -$waiter
+  if wait $waiter; then fail "SIG$signal left the launch's file counted as closed"; fi
+  test "$(copy_for $signal/y)" = "$copy"
+
+  # Neither process is in the terminal's session, or holds a stream or the folder of the launch.
+  test "$(session_of "$owner") $(session_of "$copy")" = "$owner $owner"
+  test "$(readlink "/proc/$owner/cwd")" = /
+  held=$(readlink "/proc/$owner"/fd/* "/proc/$copy"/fd/* || true)
+  if grep -F "$top/waiter." <<< "$held"; then fail "a stream was inherited"; fi
+done
 
 # SIGTERM to the owner reaches the copy. A launch meanwhile goes to the next one.
 start_waiter a/x
