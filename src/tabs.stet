@@ -8,7 +8,11 @@ pub data Update { ticket: Ticket, state: State }
 // Several launches may ask for one file, so each name has a list of tickets, with the oldest first.
 pub type Tabs { offered: Map<Text, List<Ticket>>, accepted: Map<Text, List<Ticket>> }
 
-pub fn Tabs.new() -> Tabs { Tabs { offered: Map(), accepted: Map() } }
+pub fn Tabs.new() -> Tabs {
+  claim result.offered.is_empty() and result.accepted.is_empty()
+
+  Tabs { offered: Map(), accepted: Map() }
+}
 
 spec fn tickets_of(by_name: Map<Text, List<Ticket>>, name: Str) -> [Ticket] {
   if by_name.get(name) is some(tickets) { tickets } else { [] }
@@ -43,7 +47,17 @@ pub fn Tabs.hear(edit self, message: Message) -> List<Update> {
         and tickets_of(@accepted, name) == tickets_of(old @accepted, name) + [ticket]
         and tickets_of(@offered, name) == tickets_of(old @offered, name)[1..]
     } else {
-      result.is_empty() and identical(@accepted, old @accepted)
+      result.is_empty() and identical(self, old self)
+    }
+  }
+
+  // `refused` answers the oldest offer too, which is then no longer on offer.
+  claim if message is :refused(name, reason) {
+    if tickets_of(old @offered, name).first() is some(ticket) {
+      result == [Update { ticket, state: :refused(reason) }]
+        and tickets_of(@offered, name) == tickets_of(old @offered, name)[1..]
+    } else {
+      result.is_empty() and identical(self, old self)
     }
   }
 
@@ -65,6 +79,12 @@ pub fn Tabs.hear(edit self, message: Message) -> List<Update> {
       tickets_of(@offered, other) == tickets_of(old @offered, other)
         and tickets_of(@accepted, other) == tickets_of(old @accepted, other)
     }
+  }
+
+  // No request is dropped in silence: each one is still on offer, or has been given an answer.
+  claim every ticket in tickets_of(old @offered, subject_of(message)) {
+    tickets_of(@offered, subject_of(message)).has(ticket)
+      or any update in result { update.ticket == ticket }
   }
 
   // Nobody is told that a file is closed for any other reason.

@@ -12,6 +12,15 @@ test "a close that crosses a second offer of the file doesn't close that one" {
   expect tabs.at_exit(true) == [update(1, :closed)]
 }
 
+test "a refusal answers the oldest offer, and leaves the next to be accepted" {
+  var tabs = Tabs.new()
+  for index in 0..2 { tabs.offer("/a", ticket(index)) }
+  expect tabs.hear(:refused("/a", "busy")) == [update(0, :refused("busy"))]
+  expect tabs.hear(:opened("/a")) == [update(1, :open)]
+  expect tabs.hear(:refused("/a", "busy")) == []
+  expect tabs.at_exit(false) == [update(1, :lost)]
+}
+
 type File = a | b
 type Step = offer(File) | opened(File) | refused(File) | closed(File)
 
