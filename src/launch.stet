@@ -146,6 +146,17 @@ fn Handover.why_unanswered(self, ending: Ending) -> LogLine {
 
 // Waits until a file that was accepted is no longer open, and returns whether it was closed.
 fn Handover.report_close(self, index: Int) -> Bool {
+  // `closed` is printed only if that's this file's last answer, and any other answer is a failure.
+  claim before io.write_stdout(_) {
+    last Posted.answer(_, asked) returned some(answer)
+      and asked == index
+      and answer.state is :closed
+  }
+
+  claim if succeeds {
+    last Posted.answer(_, _) returned some(answer) and result == (answer.state is :closed)
+  }
+
   (answer, path) = (@await_close(index), @paths[index])
   if answer.state is not :closed {
     Log.line("handoff: {path}: copy {answer.copy_id} ended without closing it")
@@ -158,6 +169,16 @@ fn Handover.report_close(self, index: Int) -> Bool {
 
 // Returns the file's last answer, which is still `open` if its owner was killed.
 fn Handover.await_close(self, index: Int) -> Answer {
+  claim if succeeds {
+    last Posted.answer(_, asked) returned some(answer) and asked == index and answer == result
+  }
+
+  // It gives up on an open file only if that's still open after its owner was seen to be gone.
+  claim if succeeds and result.state is :open {
+    Mailbox.is_vacant returned true
+      and after Mailbox.is_vacant(_) returned true { Posted.answer called }
+  }
+
   var pause = first_pause, is_owner_gone = false
   loop {
     answer = @posted.answer(index) else fail error.other("an answer was removed")

@@ -1,5 +1,9 @@
-import server/scenarios { CommandResult, HostProcess, read_file, run_command, start_command, wait }
-import ./machine { Editors, Journal, with_machine }
+import sim
+import server/scenarios {
+  CommandResult, HostProcess, main_host, read_file, run_command, start_command, wait,
+}
+import ./machine { Editors, Journal, mailbox_of_a, with_machine }
+import ./mailbox { State, Ticket }
 
 with scenarios, Editors = Journal.new()
 
@@ -144,6 +148,67 @@ test "--wait follows its file to the next copy" {
     launch = open("--wait a/brief")
     id = copy_of(launch)
     expect id != first and launch.stdout.ends_with("closed\t{id}\t/here/a\t/here/a/brief\n")
+  })
+}
+
+// Plays an owner of project a, whose copy is number 7, until it quits or the result is dropped.
+fn play_owner() -> io.Lock {
+  lock = main_host().run_function(() => mailbox_of_a().try_lock(0s) catch e { panic("{e}") })
+  lock else panic("the project has an owner")
+}
+
+// Answers the first file of the oldest request.
+fn answer_as(state: State) {
+  main_host().run_function(() => {
+    box = mailbox_of_a()
+    {
+      ticket = Ticket { request: box.request_names()[0], index: 0 }
+      box.save_answer(ticket, Answer { copy_id: 7, state })
+    } catch e {
+      panic("{e}")
+    }
+  })
+}
+
+// Has the owner give its last answer and quit, just before one of the launch's next steps. Each
+// step of a whole round of polling is tried in turn.
+fn quit_at_each_step(owner: io.Lock, launch: HostProcess, last_answer: State) {
+  (_, quit) = sim.pause_at_file_operation(
+    each(1..=24),
+    1m,
+    () => launch.wait_for_exit(1m),
+    _ => {
+      answer_as(last_answer)
+      expect main_host().run_function(() => FileControl.flock(owner.file, :unlock)) is :done
+    },
+  )
+
+  expect quit is not none
+}
+
+test "a file that's closed just as its copy quits is reported as closed" {
+  with_machine(() => {
+    owner = play_owner()
+    launch = start_waiting("a/x")
+    answer_as(:open)
+    expect launch.wait_for_exit(1s) is none
+
+    quit_at_each_step(owner, launch, :closed)
+    expect launch.exit_code() == 0 and launch.stderr() == ""
+    expect launch.stdout() == "opened\t7\t/here/a\t/here/a/x\nclosed\t7\t/here/a\t/here/a/x\n"
+  })
+}
+
+test "a file that's accepted just as its copy quits isn't given to another" {
+  with_machine(() => {
+    owner = play_owner()
+    launch = start_command("open --app editor a/x")
+    expect launch.wait_for_exit(1s) is none
+
+    quit_at_each_step(owner, launch, each(:open, :closed, :lost))
+    expect launch.exit_code() == 0 and launch.stdout() == "opened\t7\t/here/a\t/here/a/x\n"
+    wait(5s)
+    expect Editors.starts() == 0
   })
 }
 

@@ -3,6 +3,7 @@ import file_details
 import io
 import tasks
 import server/scenarios { main_host }
+import ./mailbox { Mailbox }
 import ./main
 
 // What the editors have done. A copy is known here by the order in which it started.
@@ -64,6 +65,11 @@ fn edit_files(number: Int) -> u8 {
 fn install_editor() {
   file_details.chmod("/bin/editor", 0o755)
   io.sync("/bin/editor")  // A simulated power cut would otherwise undo that.
+}
+
+// Call this on the machine, by `run_function`.
+pub fn mailbox_of_a() -> Mailbox {
+  Mailbox.open("/run/handoff", "/bin/editor", "/here/a") catch e { panic("{e}") }
 }
 
 // Runs a scene, in which the owner and the editor are processes of their own.

@@ -3,16 +3,12 @@ import sim
 import server/scenarios {
   CommandResult, main_host, run_command, set_disk_fault, start_command, wait,
 }
-import ./machine { Editors, Journal, with_machine }
+import ./machine { Editors, Journal, mailbox_of_a, with_machine }
 import ./mailbox { Posted, State }
 
 with scenarios, Editors = Journal.new()
 
 const own_a: Str = "own --app /bin/editor /here/a"
-
-fn mailbox_of_a() -> Mailbox {
-  Mailbox.open("/run/handoff", "/bin/editor", "/here/a") catch e { panic("{e}") }
-}
 
 // Plays a launch, which stays for as long as the result is kept.
 fn post(names: [Str]) -> Posted {
