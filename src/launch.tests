@@ -108,6 +108,34 @@ test "a launch gives up on a file that crashes every copy" {
   })
 }
 
+test "a launch gives up on copies that keep quitting cleanly without an answer" {
+  with_machine(() => {
+    expect open("a/ignored").exit_code == 1 and Editors.starts() == 3
+  })
+}
+
+test "only three failures in a row make a launch give up" {
+  with_machine(() => {
+    (last_file, exit_code) = each(("flaky-4-5", 0), ("flaky-4-5-6", 1))
+    expect open("a/flaky-1-2 a/{last_file}").exit_code == exit_code and Editors.starts() == 6
+  })
+}
+
+test "a row of failures ends when another launch's owner takes one of the files" {
+  with_machine(() => {
+    launch = start_command("open --app editor a/flaky-1-2 a/flaky-4")
+    wait(3s)
+    launch.signal(:stop)
+    wait(3s)
+    expect Editors.starts() == 2
+    expect run_command("own --app /bin/editor /here/a").exit_code == 0
+
+    launch.signal(:cont)
+    expect launch.wait_for_exit(1m) == 0
+    expect Editors.opened() == ["3 /here/a/flaky-1-2", "5 /here/a/flaky-4"]
+  })
+}
+
 fn start_waiting(files: Str) -> HostProcess {
   launch = start_command("open --app editor --wait {files}")
   expect launch.wait_for_exit(2s) is none

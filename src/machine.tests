@@ -46,6 +46,15 @@ fn edit_files(number: Int) -> u8 {
     path = line.utf8_lossy().trim_prefix("open ")
     name = path.cut_last('/').1 else path
     if name == "poison" { return 3 }
+    if name == "ignored" { return 0 }
+
+    // flaky-1-2 crashes the first and second copies after a moment. Any other takes it and quits.
+    is_flaky = name.starts_with("flaky")
+    if is_flaky and name.split('-').has("{number}") {
+      _ = tasks.sleep(2s)
+      return 3
+    }
+
     if name == "huge" {
       io.write_stdout("refused {path}\tit's too large\n")
       continue
@@ -55,7 +64,7 @@ fn edit_files(number: Int) -> u8 {
     io.write_stdout("opened {path}\n")
     if name is "brief" | "quit" | "crash" { _ = tasks.sleep(10s) }
     if name == "brief" { io.write_stdout("closed {path}\n") }
-    if name == "quit" { return 0 }
+    if name == "quit" or is_flaky { return 0 }
     if name == "crash" { return 3 }
   }
 
