@@ -36,7 +36,10 @@
 - Launches meet only if they use the same folder for mailboxes, which has to be an absolute path on
   a disk that no other machine uses.
 - A launch gives up on a project when three owners in a row that it started have failed or have
-  answered nothing. Its files behind one that crashes every copy fail too.
+  answered nothing. An answer to one of its files ends the row, and so does an owner of its own that
+  answered anyone. Its files behind one that crashes every copy fail too.
+- `handoff own` exits with 3 if the project already has an owner. That neither counts as a failure
+  nor ends a row of them.
 - A launch that's killed or times out withdraws its request, but a copy that has been sent the file
   may still open it.
 - A copy that opens a file and dies before its answer is saved hasn't accepted it, so the next copy

@@ -5,6 +5,7 @@ import io
 import system
 import tasks
 import ./mailbox { Answer, Mailbox, Posted }
+import ./owner
 import ./projects
 import ./protocol
 
@@ -73,8 +74,8 @@ fn Handover.await_answers(self) -> Ending {
       failed_starts = 0
     } else if Clock.monotonic() - began >= @options.timeout {
       return :timed_out
-    } else if started is some(owner) and Exec.has_ended(owner) {
-      if exec.wait_for_end(owner) is not :exited(0) { failed_starts += 1 }
+    } else if started is some(child) and Exec.has_ended(child) {
+      failed_starts = failures_in_a_row(failed_starts, exec.wait_for_end(child))
       started = none
     } else if started is none and @mailbox.is_vacant() {
       if failed_starts == max_failed_starts { return :no_copy }
@@ -86,6 +87,16 @@ fn Handover.await_answers(self) -> Ending {
   }
 
   :answered
+}
+
+// Returns the count after one more owner has ended. One that gave way doesn't end the row, or
+// launches that took turns with a broken application might never give up.
+fn failures_in_a_row(before: Int, ending: exec.StopResult) -> Int {
+  match ending {
+    :exited(0) => 0
+    :exited(code) if code == owner.gave_way_code => before
+    else => before + 1
+  }
 }
 
 fn back_off(edit pause: Duration) {
@@ -109,7 +120,7 @@ fn Handover.start_owner(self) -> exec.ChildId {
 
   (app, root) = (exec.any_argument(@options.app), exec.any_argument(@root))
   match exec.start_detached("/proc/self/exe own --app={app} -- {root}", options) {
-    :started(owner) => owner
+    :started(child) => child
     :not_runnable => fail error.other("an owner can't be run")
     :failed(reason) => fail error.other("an owner didn't start: {reason}")
   }

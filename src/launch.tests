@@ -2,7 +2,7 @@ import sim
 import server/scenarios {
   CommandResult, HostProcess, main_host, read_file, run_command, start_command, wait,
 }
-import ./machine { Editors, Journal, mailbox_of_a, with_machine }
+import ./machine { Editors, Journal, mailbox_of_a, post, with_machine }
 import ./mailbox { State, Ticket }
 
 with scenarios, Editors = Journal.new()
@@ -133,6 +133,29 @@ test "a row of failures ends when another launch's owner takes one of the files"
     launch.signal(:cont)
     expect launch.wait_for_exit(1m) == 0
     expect Editors.opened() == ["3 /here/a/flaky-1-2", "5 /here/a/flaky-4"]
+  })
+}
+
+test "a row of failures ends when the launch's owner takes another launch's file" {
+  with_machine(() => {
+    _earlier = post(["flaky-1-2"])
+    expect open("a/flaky-4-5").exit_code == 0
+    expect Editors.opened() == ["3 /here/a/flaky-1-2", "6 /here/a/flaky-4-5"]
+  })
+}
+
+test failures_in_a_row {
+  2, :exited(0) => 0
+  2, :exited(3) => 2
+  2, :exited(1) => 3
+  2, :killed(9) => 3
+}
+
+test "launches that race to start a broken application all give up" {
+  with_machine(() => {
+    file: Str = "a/flaky-1-2-3-4-5-6-7"
+    launches = simulate(only: [], () => tasks.map_index(2, _ => open(file)))
+    expect launches.all(launch => launch.exit_code == 1) and Editors.starts() == 6
   })
 }
 

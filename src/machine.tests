@@ -3,7 +3,7 @@ import file_details
 import io
 import tasks
 import server/scenarios { main_host }
-import ./mailbox { Mailbox }
+import ./mailbox { Mailbox, Posted }
 import ./main
 
 // What the editors have done. A copy is known here by the order in which it started.
@@ -79,6 +79,12 @@ fn install_editor() {
 // Call this on the machine, by `run_function`.
 pub fn mailbox_of_a() -> Mailbox {
   Mailbox.open("/run/handoff", "/bin/editor", "/here/a") catch e { panic("{e}") }
+}
+
+// Plays a launch, which stays for as long as the result is kept.
+pub fn post(names: [Str]) -> Posted {
+  paths: List<Text> = names.map(name => "/here/a/{name}")
+  main_host().run_function(() => mailbox_of_a().post(paths) catch e { panic("{e}") })
 }
 
 // Runs a scene, in which the owner and the editor are processes of their own.

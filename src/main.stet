@@ -65,15 +65,14 @@ fn open(files: [cli.File], options: Open) -> u8 {
 
 fn run(command: Handoff) -> u8 {
   match command {
-    :open(files, options) => return open(files, options)
+    :open(files, options) => open(files, options)
     :root(file) => {
       var finder = projects.Finder.new()
       Console.print(finder.locate(file.path()).root)
+      0
     }
     :own(root, options) => owner.own(home_folder(), options.app.setting(), root.path())
   }
-
-  0
 }
 
 pub fn main() -> u8 {

@@ -15,6 +15,9 @@ import ./tabs { Tabs, Update }
 const lock_wait = 1s
 const retry_interval = 1s
 
+// The exit code of an owner that didn't get the lock, and so has neither worked nor failed.
+pub const gave_way_code = 3
+
 // The key of the application, which is the owner's only child.
 const app_key = 0
 
@@ -35,13 +38,14 @@ type Owner {
 
 // Runs one copy of `app` until it exits, unless the project already has an owner.
 // Fails if it got the lock and answered nothing, so that a launch knows to stop starting more.
-pub fn own(home: Path, app: Setting, root: Path) {
+// Otherwise it returns the owner's exit code.
+pub fn own(home: Path, app: Setting, root: Path) -> u8 {
   // An owner runs at most one copy, and only once it has the project's lock.
   claim before exec.start(_, _) { Mailbox.try_lock returned some(_) }
   claim exec.start.calls.size <= 1
 
   mailbox = Mailbox.open(home, app, root.display())
-  _lock = mailbox.try_lock(lock_wait) else return
+  _lock = mailbox.try_lock(lock_wait) else return gave_way_code
   mailbox.trim_log()
   mailbox.sweep_drafts()
 
@@ -57,6 +61,8 @@ pub fn own(home: Path, app: Setting, root: Path) {
   if not owner.has_answered {
     fail error.other("{app} took no file, and {describe(status)}")
   }
+
+  0
 }
 
 fn describe(status: exec.ExitStatus) -> LogLine {

@@ -3,18 +3,12 @@ import sim
 import server/scenarios {
   CommandResult, main_host, run_command, set_disk_fault, start_command, wait,
 }
-import ./machine { Editors, Journal, mailbox_of_a, with_machine }
+import ./machine { Editors, Journal, mailbox_of_a, post, with_machine }
 import ./mailbox { Posted, State }
 
 with scenarios, Editors = Journal.new()
 
 const own_a: Str = "own --app /bin/editor /here/a"
-
-// Plays a launch, which stays for as long as the result is kept.
-fn post(names: [Str]) -> Posted {
-  paths: List<Text> = names.map(name => "/here/a/{name}")
-  main_host().run_function(() => mailbox_of_a().post(paths) catch e { panic("{e}") })
-}
 
 fn state_of(posted: Posted, index: Int) -> State? {
   answer = main_host().run_function(() => posted.answer(index) catch e { panic("{e}") })
@@ -51,7 +45,7 @@ test "a second owner gives way" {
     _posted = post(["x"])
     _ = start_command(own_a)
     wait(1s)
-    expect run_command(own_a) == CommandResult {}
+    expect run_command(own_a) == CommandResult { exit_code: 3 }
     expect Editors.starts() == 1
   })
 }
