@@ -2,7 +2,7 @@ import sim
 import server/scenarios {
   CommandResult, HostProcess, main_host, read_file, run_command, start_command, wait,
 }
-import ./machine { Editors, Journal, mailbox_of_a, post, with_machine }
+import ./machine { Editors, Journal, lock_a, mailbox_of_a, post, with_machine }
 import ./mailbox { State, Ticket }
 
 with scenarios, Editors = Journal.new()
@@ -202,13 +202,7 @@ test "--wait follows its file to the next copy" {
   })
 }
 
-// Plays an owner of project a, whose copy is number 7, until it quits or the result is dropped.
-fn play_owner() -> io.Lock {
-  lock = main_host().run_function(() => mailbox_of_a().try_lock(0s) catch e { panic("{e}") })
-  lock else panic("the project has an owner")
-}
-
-// Answers the first file of the oldest request.
+// Plays an owner whose copy is number 7, and answers the first file of the oldest request.
 fn answer_as(state: State) {
   main_host().run_function(() => {
     box = mailbox_of_a()
@@ -239,7 +233,7 @@ fn quit_at_each_step(owner: io.Lock, launch: HostProcess, last_answer: State) {
 
 test "a file that's closed just as its copy quits is reported as closed" {
   with_machine(() => {
-    owner = play_owner()
+    owner = lock_a()
     launch = start_waiting("a/x")
     answer_as(:open)
     expect launch.wait_for_exit(1s) is none
@@ -252,7 +246,7 @@ test "a file that's closed just as its copy quits is reported as closed" {
 
 test "a file that's accepted just as its copy quits isn't given to another" {
   with_machine(() => {
-    owner = play_owner()
+    owner = lock_a()
     launch = start_command("open --app editor a/x")
     expect launch.wait_for_exit(1s) is none
 

@@ -81,6 +81,12 @@ pub fn mailbox_of_a() -> Mailbox {
   Mailbox.open("/run/handoff", "/bin/editor", "/here/a") catch e { panic("{e}") }
 }
 
+// Takes project a's lock, which has to be free.
+pub fn lock_a() -> io.Lock {
+  lock = main_host().run_function(() => mailbox_of_a().try_lock(0s) catch e { panic("{e}") })
+  lock else panic("the project has an owner")
+}
+
 // Plays a launch, which stays for as long as the result is kept.
 pub fn post(names: [Str]) -> Posted {
   paths: List<Text> = names.map(name => "/here/a/{name}")

@@ -44,6 +44,10 @@ pub fn own(home: Path, app: Setting, root: Path) -> u8 {
   claim before exec.start(_, _) { Mailbox.try_lock returned some(_) }
   claim exec.start.calls.size <= 1
 
+  // Before that, it could read answers that another owner was about to change, or overwrite them.
+  claim before Mailbox.read_request(_, _) { Mailbox.try_lock returned some(_) }
+  claim before Mailbox.save_answer(_, _, _) { Mailbox.try_lock returned some(_) }
+
   mailbox = Mailbox.open(home, app, root.display())
   _lock = mailbox.try_lock(lock_wait) else return gave_way_code
   mailbox.trim_log()

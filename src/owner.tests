@@ -3,7 +3,7 @@ import sim
 import server/scenarios {
   CommandResult, main_host, run_command, set_disk_fault, start_command, wait,
 }
-import ./machine { Editors, Journal, mailbox_of_a, post, with_machine }
+import ./machine { Editors, Journal, lock_a, mailbox_of_a, post, with_machine }
 import ./mailbox { Posted, State }
 
 with scenarios, Editors = Journal.new()
@@ -47,6 +47,39 @@ test "a second owner gives way" {
     wait(1s)
     expect run_command(own_a) == CommandResult { exit_code: 3 }
     expect Editors.starts() == 1
+  })
+}
+
+test "an owner outwaits a launch that's only looking at the lock, even a slow one" {
+  with_machine(() => {
+    posted = post(["x"])
+    look = lock_a()
+    owner = start_command(own_a)
+    wait(each(50ms, 800ms))
+    expect Editors.starts() == 0
+
+    main_host().run_function(() => { _ = FileControl.flock(look.file, :unlock) })
+    expect owner.wait_for_exit(2s) is none and state_of(posted, 0) == :open
+  })
+}
+
+test "an owner keeps the lock from its copy's start until the last answer is saved" {
+  with_machine(() => {
+    posted = post(["quit"])
+    operation = each(1..=100)
+    (_, looked) = sim.pause_at_file_operation(
+      operation,
+      1m,
+      () => run_command(own_a),
+      _ => {
+        is_vacant =
+          main_host().run_function(() => mailbox_of_a().is_vacant() catch e { panic("{e}") })
+        expect not is_vacant or Editors.starts() == 0 or state_of(posted, 0) == :closed
+      },
+    )
+
+    if operation == 100 { expect looked is none }  // So no step was left out.
+    expect state_of(posted, 0) == :closed
   })
 }
 
