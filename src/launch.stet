@@ -20,11 +20,22 @@ const longest_pause = 100ms
 // application that always crashes would be started forever.
 const max_failed_starts = 3
 
+spec fn were_located(paths: [Text], root: Str) -> Bool {
+  every path in paths {
+    any projects.Finder.locate(_, _) returned found { found.path == path and found.root == root }
+  }
+}
+
 // Returns whether every file was opened, and closed too if that's awaited. One that fails doesn't
 // stop the others.
 pub fn open_files(options: Options, files: [Path]) -> Bool {
+  // A file is only ever handed to the project that was found for it.
+  claim before hand_over(_, root, paths) { were_located(paths, root) }
+
   var finder = projects.Finder.new(), by_root = Map<Text, List<Text>>(), is_ok = true
   for file in files {
+    invariant every root, paths in by_root { were_located(paths, root) }
+
     location = finder.locate(file) catch e {
       Log.line("handoff: {e}")
       is_ok = false
@@ -52,6 +63,11 @@ type Handover { options: Options, root: Text, paths: List<Text>, mailbox: Mailbo
 type Ending = answered | no_copy | timed_out
 
 fn hand_over(options: Options, root: Str, paths: [Text]) -> Bool {
+  // It leaves one request, for all these files, in this project's mailbox.
+  claim before Mailbox.open(_, app, project) { app == options.app and project == root }
+  claim before Mailbox.post(_, posted_paths) { posted_paths == paths }
+  claim Mailbox.post.calls.size <= 1
+
   mailbox = Mailbox.open(options.home, options.app, root)
   posted = mailbox.post(paths)
   handover = Handover { options, root, paths, mailbox, posted }

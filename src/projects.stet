@@ -12,12 +12,69 @@ pub data Location { path: Text, root: Text }
 // Finds projects, and remembers which folders it has already looked in.
 pub type Finder { is_root: Map<Text, Bool> }
 
-pub fn Finder.new() -> Finder { Finder { is_root: Map() } }
+pub fn Finder.new() -> Finder {
+  claim result.is_root.is_empty()
+
+  Finder { is_root: Map() }
+}
+
+// Whether `roots` has each folder in which this call found a marker, and none in which it didn't.
+spec fn disk_agrees(roots: Set<Text>) -> Bool {
+  every has_marker(folder) returned is_marked { is_marked == roots.has(folder) }
+}
+
+// The same, of the folders that earlier calls looked in.
+spec fn Finder.agrees(self, roots: Set<Text>) -> Bool {
+  every folder, is_marked in @is_root { is_marked == roots.has(folder) }
+}
+
+// Whether `folder` is `path` itself or a folder above it, other than /.
+spec fn encloses(folder: Str, path: Str) -> Bool {
+  ends_a_name(path, folder.size) and folder.bytes == path.bytes[..folder.size]
+}
+
+// Whether `root` is the nearest of `roots` that encloses `path`, or is / if none does.
+spec fn is_nearest(root: Str, path: Str, roots: Set<Text>) -> Bool {
+  if roots.has(root) and encloses(root, path) {
+    every other in roots {
+      if encloses(other, path) { other.size <= root.size }
+    }
+  } else {
+    root == "/" and every other in roots { not encloses(other, path) }
+  }
+}
 
 // Reads a relative `file` from the working folder. The file needn't exist, but its folder has to.
 pub fn Finder.locate(edit self, file: Path) -> Location {
+  claim if succeeds {
+    any real_path_of(asked) returned real { asked == file and real == result.path }
+  }
+
+  // Whichever folders have markers, the root is the nearest of them, unless they change meanwhile.
+  claim every roots: Set<Text> {
+    if succeeds and (old self).agrees(roots) and disk_agrees(roots) {
+      is_nearest(result.root, result.path, roots)
+    }
+  }
+
+  // What's remembered for the next file is right too.
+  claim every roots: Set<Text> {
+    if (old self).agrees(roots) and disk_agrees(roots) { @agrees(roots) }
+  }
+
+  // A folder that can't be searched isn't passed over, and nothing else makes a file fail.
+  claim if succeeds { has_marker never failed }
+  claim if fails { real_path_of failed _ or has_marker failed _ }
+
   path = real_path_of(file)
-  for folder in enclosing_paths(path) {
+  folders = enclosing_paths(path)
+  for at, folder in folders {
+    invariant every roots: Set<Text> {
+      if (old self).agrees(roots) and disk_agrees(roots) {
+        @agrees(roots) and every nearer in folders[..at] { not roots.has(nearer) }
+      }
+    }
+
     if @is_root.get_or_insert_by(folder, () => has_marker(folder)) {
       return Location { path, root: folder }
     }
@@ -27,6 +84,10 @@ pub fn Finder.locate(edit self, file: Path) -> Location {
 }
 
 fn has_marker(folder: Str) -> Bool {
+  claim if succeeds {
+    io.exists never failed and result == (io.exists returned true)
+  }
+
   markers.any(marker => io.exists(system.any_path("{folder}/{marker}")))
 }
 
@@ -38,9 +99,7 @@ spec fn ends_a_name(path: Str, size: Int) -> Bool {
 // Returns an absolute path and each folder above it but /, with the nearest first.
 fn enclosing_paths(path: Str) -> List<Text> {
   // Each of them encloses the path.
-  claim every folder in result {
-    ends_a_name(path, folder.size) and folder.bytes == path.bytes[..folder.size]
-  }
+  claim every folder in result { encloses(folder, path) }
 
   // None is left out.
   claim every size in 0..=path.size {
@@ -50,7 +109,9 @@ fn enclosing_paths(path: Str) -> List<Text> {
   }
 
   // A nearer one always comes before a farther one.
-  claim every i in 1..result.size { result[i - 1].size > result[i].size }
+  claim every far in 0..result.size {
+    every near in 0..far { result[near].size > result[far].size }
+  }
 
   var folders = List<Text>()
   for size in reverse 1..path.size + 1 {

@@ -65,6 +65,31 @@ test "a link to a new file goes where that file will be, and a loop of links fai
   file_details.make_symlink("../app/new.c", "loose/new")
   expect locate("loose/new") == locate("app/new.c")
 
+  file_details.make_symlink("/here/loose/new", "app/src/far")
+  expect locate("app/src/far") == locate("app/new.c")
+
   file_details.make_symlink("loop", "loose/loop")
   expect locate("loose/loop") fails io.Error { .. }
+}
+
+// Each folder is listed with those that enclose it, from the nearest. /t/a doesn't enclose /t/ab.
+table Place | enclosing: List<Text> {
+  top       | ["/t"]
+  a         | ["/t/a", "/t"]
+  ab        | ["/t/ab", "/t"]
+  a_a       | ["/t/a/a", "/t/a", "/t"]
+  a_a_b     | ["/t/a/a/b", "/t/a/a", "/t/a", "/t"]
+}
+
+test "one finder gives each file its nearest root, in any order" (marked: [Place], asked: [Place]) {
+  for place in Place.all { Fs.files["{place.enclosing[0]}/file"] = [] }
+  roots = marked.map(place => place.enclosing[0])
+  for root in roots { Fs.files["{root}/.git"] = [] }
+
+  var finder = Finder.new()
+  for place in asked {
+    path = "{place.enclosing[0]}/file"
+    root = place.enclosing.first_where(folder => roots.has(folder)) else "/"
+    expect finder.locate(system.any_path(path)) == Location { path, root }
+  }
 }
