@@ -94,6 +94,13 @@ pub fn Posted.answer(self, index: Int) -> Answer? {
 }
 
 fn read_answer(request: io.Folder, index: Int) -> Answer? {
+  // An answer that can't be read isn't taken for no answer, or its file would be opened twice.
+  claim if succeeds and result is none {
+    any io.Folder.read(_, name) failed e { name == "{index}" and e.reason is :missing }
+  }
+
+  claim if succeeds and result is some(answer) { json.decode_saved<Answer> returned answer }
+
   saved = request.read("{index}") catch io.Error { reason: :missing, .. } { return none }
   json.decode_saved<Answer>(saved)
 }
@@ -136,6 +143,20 @@ pub fn Mailbox.keep_if_awaited(self, name: Str) -> Bool {
 
 // Returns a request's files and their answers so far, or none if its launch has gone.
 pub fn Mailbox.read_request(self, name: Str) -> List<Entry>? {
+  // The entries count only if the launch was still there after they had been read.
+  claim if succeeds and result is some(entries) {
+    last Mailbox.read_entries(_, asked) returned found and asked == name and found == entries
+  }
+
+  claim if succeeds and result is not none {
+    after Mailbox.read_entries(_, _) returned _ {
+      Mailbox.keep_if_awaited(name: name) returned true
+    }
+  }
+
+  // A request is passed over only if its launch has gone.
+  claim if succeeds and result is none { Mailbox.keep_if_awaited(name: name) returned false }
+
   entries = @read_entries(name) catch e {
     if @keep_if_awaited(name) { fail e }
     return none
@@ -146,6 +167,20 @@ pub fn Mailbox.read_request(self, name: Str) -> List<Entry>? {
 }
 
 fn Mailbox.read_entries(self, name: Str) -> List<Entry> {
+  // Each of the request's paths has an entry, with its own ticket and its own answer.
+  claim if succeeds {
+    last json.decode_saved<Request> returned request
+      and result.map(entry => entry.path) == request.paths
+  }
+
+  claim if succeeds {
+    every at, entry in result {
+      entry.ticket.request == name
+        and entry.ticket.index == at
+        and any read_answer(_, index) returned answer { index == at and answer == entry.answer }
+    }
+  }
+
   folder = @folder.subfolder("inbox/{name}")
   var entries = List<Entry>()
   for index, path in json.decode_saved<Request>(folder.read("request")).paths {

@@ -29,6 +29,8 @@ type Owner {
   known: Set<Text> = Set(),
   // The lines that haven't been handed to the application yet.
   unsent: List<u8> = [],
+  // Every file that has been offered to this copy.
+  offers: ProofOnly<List<Entry>> = proof_only([]),
   unsaved: Map<Ticket, Answer> = Map(),
   // Whether this copy has accepted or refused any file.
   has_answered: Bool = false,
@@ -47,6 +49,19 @@ pub fn own(home: Path, app: Setting, root: Path) -> u8 {
   // Before that, it could read answers that another owner was about to change, or overwrite them.
   claim before Mailbox.read_request(_, _) { Mailbox.try_lock returned some(_) }
   claim before Mailbox.save_answer(_, _, _) { Mailbox.try_lock returned some(_) }
+
+  // Before its copy starts, a new owner turns to each request that it finds in the inbox.
+  claim before exec.start(_, _) {
+    Mailbox.request_names called
+      and after Mailbox.request_names(_) returned names {
+        every name in names { Owner.take_up(name: name) called }
+      }
+  }
+
+  // Nothing reaches the copy in any other way.
+  claim never uses Owner.offer except [Owner.take_up]
+  claim never uses Tabs.offer except [Owner.offer]
+  claim never uses protocol.open_line except [Owner.offer]
 
   mailbox = Mailbox.open(home, app, root.display())
   _lock = mailbox.try_lock(lock_wait) else return gave_way_code
@@ -167,12 +182,37 @@ fn Owner.save_answers(edit self) -> List<Text> {
 
 // Takes up the new requests, and forgets those whose launches have gone. Returns the failures.
 fn Owner.read_inbox(edit self) -> List<Text> {
+  // No request is overlooked, and one that's known stays so for as long as it's in the inbox.
+  claim Mailbox.request_names called
+  claim after Mailbox.request_names(_) returned names {
+    every name in names {
+      if (old @known).has(name) { @known.has(name) } else { Owner.take_up(name: name) called }
+    }
+  }
+
+  // A failure is reported, and so is tried again.
+  claim if result.is_empty() {
+    Mailbox.request_names never failed and Owner.take_up never failed
+  }
+
   names = @mailbox.request_names() catch e { return ["{e}"] }
   listed = Set.of(names)
   @known.retain(name => listed.has(name))
 
   var failures = List<Text>()
-  for name in names {
+  for at, name in names {
+    invariant every other in names {
+      if (old @known).has(other) { @known.has(other) }
+    }
+
+    invariant every other: Text {
+      if @known.has(other) { (old @known).has(other) or Owner.take_up(name: other) called }
+    }
+
+    invariant every other in names[..at] {
+      (old @known).has(other) or Owner.take_up(name: other) called
+    }
+
     if @known.has(name) {
       _ = @mailbox.keep_if_awaited(name) catch e { failures.push("{e}") }
     } else {
@@ -192,7 +232,26 @@ fn Owner.log_new(edit self, take failures: List<Text>) {
   @troubles = failures
 }
 
+spec fn unanswered(entries: [Entry]) -> [Entry] { entries.filter(entry => entry.answer is none) }
+
 fn Owner.take_up(edit self, name: Str) {
+  // No request is taken up twice.
+  proved require not @known.has(name)
+
+  // It offers just the files that have no answer yet, each once and in order.
+  claim if succeeds {
+    last Mailbox.read_request(_, asked) returned found
+      and asked == name
+      and @offers == old @offers + unanswered(found else [])
+      and @known.has(name) == (found is not none)
+  }
+
+  // After a failure, the next round starts on this request afresh.
+  claim if fails { @offers == old @offers and not @known.has(name) }
+  claim every other: Text {
+    other == name or @known.has(other) == (old @known).has(other)
+  }
+
   entries = @mailbox.read_request(name) else return
 
   // An earlier owner was killed with these open, and their launch may not have seen it go.
@@ -209,6 +268,15 @@ fn Owner.take_up(edit self, name: Str) {
 }
 
 fn Owner.offer(edit self, entry: Entry) {
+  claim @offers == old @offers + [entry]
+  claim @unsent == old @unsent + protocol.open_line(entry.path)
+  claim any Tabs.offer(_, name, ticket) returned _ {
+    name == protocol.name_of(entry.path) and ticket == entry.ticket
+  }
+
+  claim Tabs.offer.calls.size == 1
+
+  @offers = proof_only(@offers + [entry])
   @tabs.offer(protocol.name_of(entry.path), entry.ticket)
   @unsent.extend(protocol.open_line(entry.path))
 }

@@ -97,6 +97,68 @@ test "what a killed owner had open is marked as lost, and only the rest is offer
   })
 }
 
+// Plays an earlier owner, whose copy was number 7.
+fn answer_as(posted: Posted, index: Int, state: State) {
+  ticket = Ticket { request: posted.name, index }
+  main_host().run_function(() => {
+    mailbox_of_a().save_answer(ticket, Answer { copy_id: 7, state }) catch e { panic("{e}") }
+  })
+}
+
+type History = List<State?> where it.size <= 4
+
+test "a new owner offers just what has no answer, oldest first" (first: History, second: History) {
+  with_machine(() => {
+    var requests = List<Posted>(), expected = List<Text>()
+    for number, history in [first, second] {
+      names: List<Text> = List.filled_by(history.size, index => "{number}-{index}")
+      posted = post(names.map(name => name[..]))
+      for index, state in history {
+        if state is some(earlier) {
+          answer_as(posted, index, earlier)
+        } else {
+          expected.push("1 /here/a/{names[index]}")
+        }
+      }
+
+      requests.push(posted)
+      wait(10ms)
+    }
+
+    _ = start_command(own_a)
+    wait(1s)
+    expect Editors.opened() == expected
+    for number, history in [first, second] {
+      for index, earlier in history {
+        now: State? = if earlier is none {
+          :open
+        } else if earlier == :open {
+          :lost
+        } else {
+          earlier
+        }
+
+        expect state_of(requests[number], index) == now
+      }
+    }
+  })
+}
+
+test "a request with an answer that can't be read waits, and doesn't hold up the next" {
+  with_machine(() => {
+    damaged = post(["x", "y"])
+    main_host().run_function(() => damaged.folder.save("0", "?") catch e { panic("{e}") })
+    _next = post(["z"])
+    owner = start_command(own_a)
+    wait(5s)
+    expect Editors.opened() == ["1 /here/a/z"] and owner.stderr().lines().size == 1
+
+    answer_as(damaged, 0, :closed)
+    wait(2s)
+    expect Editors.opened() == ["1 /here/a/z", "1 /here/a/y"]
+  })
+}
+
 test "an owner notices a request at once, or soon if it can't watch the inbox" {
   with_machine(() => {
     can_watch = each(true, false)
