@@ -193,6 +193,40 @@ test "--wait fails if the copy crashes" {
   })
 }
 
+test "--wait fails, and doesn't hang, if its mailbox or its answer is removed" {
+  with_machine(() => {
+    launch = start_waiting("a/x")
+    removes_all = each(true, false)
+    main_host().run_function(() => {
+      box = mailbox_of_a()
+      {
+        answer: Path = "{box.inbox()}/{box.request_names()[0]}/0"
+        if removes_all { io.remove_tree(box.path) } else { io.remove(answer) }
+      } catch e {
+        panic("{e}")
+      }
+    })
+
+    expect launch.wait_for_exit(1s) == 1 and not launch.stdout().contains("closed")
+    expect Editors.running() == 1
+  })
+}
+
+test "--wait fails if its owner is killed, even if a successor takes the lock unseen" {
+  with_machine(() => {
+    _first = post(["y"])
+    owner = start_command("own --app /bin/editor /here/a")
+    launch = start_waiting("a/x")
+    launch.signal(:stop)
+    owner.signal(:kill)
+    if each(true, false) { expect open("a/z").exit_code == 0 }
+
+    launch.signal(:cont)
+    expect launch.wait_for_exit(1s) == 1 and launch.stderr().ends_with("without closing it\n")
+    expect Editors.opened().count(line => line.ends_with("/x")) == 1
+  })
+}
+
 test "--wait follows its file to the next copy" {
   with_machine(() => {
     first = copy_of(open("a/quit"))

@@ -114,6 +114,11 @@ fn start_app(app: Setting, root: Path) -> exec.Child {
 fn Owner.serve(edit self, take child: exec.Child, signals: sockets.SignalQueue) -> exec.ExitStatus {
   claim succeeds
 
+  // Open files count as closed only if the copy exits with 0. Either way, it tries to tell them.
+  claim Tabs.at_exit.calls.size == 1
+  claim every Tabs.at_exit(_, is_clean) returned _ { is_clean == (result is :exited(0)) }
+  claim after Tabs.at_exit(_, _) returned _ { Owner.save_answers called }
+
   copy_id = Exec.pid(child)
   var running = children.Children<Int>.new(system.no_limit)
   _ = running.add(app_key, :started(child))
@@ -159,6 +164,15 @@ fn Owner.hear(edit self, edit lines: streams.LineReader, take bytes: List<u8>, c
 }
 
 fn Owner.note(edit self, updates: [Update], copy_id: Int) {
+  // Each update is queued, under this copy's id, and no other answer is touched.
+  claim every ticket: Ticket {
+    if updates.last_where(update => update.ticket == ticket) is some(update) {
+      @unsaved.get(ticket) == Answer { copy_id, state: update.state }
+    } else {
+      @unsaved.get(ticket) == (old @unsaved).get(ticket)
+    }
+  }
+
   for update in updates {
     @unsaved[update.ticket] = Answer { copy_id, state: update.state }
   }
@@ -166,6 +180,14 @@ fn Owner.note(edit self, updates: [Update], copy_id: Int) {
 
 // Returns the failures. An answer that couldn't be saved is kept for the next round.
 fn Owner.save_answers(edit self) -> List<Text> {
+  // An answer is saved as it stands, and is forgotten only once it has been.
+  claim before Mailbox.save_answer(_, ticket, answer) { (old @unsaved).get(ticket) == answer }
+  claim every ticket, answer in old @unsaved {
+    @unsaved.get(ticket) == answer or Mailbox.save_answer(ticket: ticket) returned _
+  }
+
+  claim if result.is_empty() { Mailbox.save_answer never failed }
+
   var failures = List<Text>()
   for ticket in @unsaved.keys() {
     @mailbox.save_answer(ticket, @unsaved[ticket]) catch e {
@@ -233,6 +255,7 @@ fn Owner.log_new(edit self, take failures: List<Text>) {
 }
 
 spec fn unanswered(entries: [Entry]) -> [Entry] { entries.filter(entry => entry.answer is none) }
+spec fn was_left_open(entry: Entry) -> Bool { entry.answer?.state == :open }
 
 fn Owner.take_up(edit self, name: Str) {
   // No request is taken up twice.
@@ -244,6 +267,22 @@ fn Owner.take_up(edit self, name: Str) {
       and asked == name
       and @offers == old @offers + unanswered(found else [])
       and @known.has(name) == (found is not none)
+  }
+
+  // A file that an earlier copy had open is marked as lost, and no other answer is changed.
+  claim before Mailbox.save_answer(_, ticket, answer) {
+    answer.state is :lost
+      and any Mailbox.read_request(_, _) returned some(entries) {
+        any entry in entries { entry.ticket == ticket and was_left_open(entry) }
+      }
+  }
+
+  claim if succeeds {
+    after Mailbox.read_request(_, _) returned some(entries) {
+      every entry in entries {
+        not was_left_open(entry) or Mailbox.save_answer(ticket: entry.ticket) returned _
+      }
+    }
   }
 
   // After a failure, the next round starts on this request afresh.
