@@ -316,15 +316,16 @@ test "--timeout limits the wait for acceptance, and not the wait for a close" {
 }
 
 // Starts launches under faults. They may be held up meanwhile, as by a disk with no room for their
-// answers, but have to end once the faults are over. Returns their exit codes.
-fn launch_under_faults(arguments: [Str]) -> List<Int> {
+// answers, but have to end once the faults are over.
+fn launch_under_faults(arguments: [Str]) -> List<HostProcess> {
   launches = simulate(() => {
     started = arguments.map(words => start_command("open --app editor --timeout 30s {words}"))
     for launch in started { _ = launch.wait_for_exit(15s) }
     started
   })
 
-  launches.map(launch => launch.wait_for_exit(1m) else panic("a launch never ended"))
+  for launch in launches { expect launch.wait_for_exit(1m) is not none }
+  launches
 }
 
 test "whatever fails, a launch ends, and succeeds only if its file was opened" {
@@ -332,9 +333,12 @@ test "whatever fails, a launch ends, and succeeds only if its file was opened" {
   with_machine(() => {
     _ = open("a/quit")
     wait(9900ms)
-    codes = launch_under_faults(["a/x", "a/y"])
+    launches = launch_under_faults(["a/x", "a/y"])
     for at, file in ["/here/a/x", "/here/a/y"] {
-      if codes[at] == 0 { expect Editors.opened().any(line => line.ends_with(file)) }
+      if launches[at].exit_code() == 0 {
+        expect Editors.opened().any(line => line.ends_with(file))
+        expect launches[at].stdout().ends_with("\t{file}\n")
+      }
     }
 
     // Nothing blocks the next launch. A copy that hung may still open what it had been sent, but
@@ -344,6 +348,13 @@ test "whatever fails, a launch ends, and succeeds only if its file was opened" {
     expect open("a/z").exit_code == 0
     wait(5s)
     expect Editors.opened()[settled..] == ["{Editors.starts()} /here/a/z"]
+
+    // The copy that a launch was told of did open its file, and no later copy did.
+    for launch in launches {
+      if launch.stdout().trim().split('\t').list() is ["opened", id, _, file] {
+        expect Editors.last_opener(file) == id.to_int()
+      }
+    }
   })
 }
 
@@ -351,6 +362,7 @@ test "whatever fails, --wait ends, and succeeds only after its file was closed" 
   set_time_limit(120s)
   with_machine(() => {
     began = Clock.monotonic()
-    if launch_under_faults(["--wait a/brief"]) == [0] { expect Clock.monotonic() - began >= 10s }
+    launch = launch_under_faults(["--wait a/brief"])[0]
+    if launch.exit_code() == 0 { expect Clock.monotonic() - began >= 10s }
   })
 }

@@ -2,18 +2,30 @@
 import file_details
 import io
 import tasks
+import unix { Process }
 import server/scenarios { main_host }
 import ./mailbox { Mailbox, Posted }
 import ./main
 
 // What the editors have done. A copy is known here by the order in which it started.
-pub shared port Editors = Journal { start, open, stop, starts, running, most_running, opened }
+pub shared port Editors = Journal {
+  start,
+  open,
+  stop,
+  starts,
+  running,
+  most_running,
+  opened,
+  last_opener,
+}
 
 pub type Journal {
   start_count: Int = 0,
   running_count: Int = 0,
   peak: Int = 0,
   lines: List<Text> = [],
+  // The number and process id of the newest copy that has opened each file.
+  openers: Map<Text, (Int, Int)> = Map(),
 }
 
 fn Journal.start(edit self) -> Int {
@@ -23,12 +35,17 @@ fn Journal.start(edit self) -> Int {
   @start_count
 }
 
-fn Journal.open(edit self, number: Int, path: Str) { @lines.push("{number} {path}") }
+fn Journal.open(edit self, number: Int, id: Int, path: Str) {
+  @lines.push("{number} {path}")
+  if (@openers.get(path)?.0 else 0) < number { @openers[path] = (number, id) }
+}
+
 fn Journal.stop(edit self) { @running_count -= 1 }
 fn Journal.starts(self) -> Int { @start_count }
 fn Journal.running(self) -> Int { @running_count }
 fn Journal.most_running(self) -> Int { @peak }
 fn Journal.opened(self) -> List<Text> { @lines }
+fn Journal.last_opener(self, path: Str) -> Int? { @openers.get(path)?.1 }
 
 pub fn Journal.new() -> Journal { Journal {} }
 
@@ -60,7 +77,7 @@ fn edit_files(number: Int) -> u8 {
       continue
     }
 
-    Editors.open(number, path)
+    Editors.open(number, Process.pid(), path)
     io.write_stdout("opened {path}\n")
     if name is "brief" | "quit" | "crash" { _ = tasks.sleep(10s) }
     if name == "brief" { io.write_stdout("closed {path}\n") }
