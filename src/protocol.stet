@@ -6,13 +6,51 @@ pub type Message = opened(name: Text) | closed(name: Text) | refused(name: Text,
 
 spec fn is_control(byte: u8) -> Bool { byte < 32 or byte == 127 }
 
+// How a name is written.
+spec fn written(bytes: [u8]) -> [u8] {
+  last = bytes.last() else return []
+  written(bytes[..bytes.size - 1]) + written_byte(last)
+}
+
+spec fn written_byte(byte: u8) -> [u8] {
+  if is_control(byte) or byte == '\\' {
+    ['\\', '0', u8('0' + byte / 64), u8('0' + byte / 8 % 8), u8('0' + byte % 8)]
+  } else {
+    [byte]
+  }
+}
+
+// How an application reads one, as README.md says.
+spec fn read_back(line: [u8]) -> [u8] {
+  first = line.first() else return []
+  if first == '\\' and line.size >= 5 and line[1] == '0' {
+    [u8.wrap((line[2] - '0') * 64 + (line[3] - '0') * 8 + (line[4] - '0'))] + read_back(line[5..])
+  } else {
+    [first] + read_back(line[1..])
+  }
+}
+
+proof fn reads_back(bytes: [u8], rest: [u8]) {
+  claim read_back(written(bytes) + rest) == bytes + read_back(rest)
+
+  if bytes.last() is some(last) {
+    reads_back(bytes[..bytes.size - 1], written_byte(last) + rest)
+    prove read_back(written_byte(last) + rest) == [last] + read_back(rest)
+  }
+}
+
 // Writes each control character and backslash in octal, in the form that `printf %b` reads.
 pub fn escape(bytes: [u8]) -> List<u8> {
   claim every byte in result { not is_control(byte) }
   claim if bytes.all(byte => not is_control(byte) and byte != '\\') { result == bytes }
 
+  // The name can be read back, so no two files are written alike.
+  claim read_back(result) == bytes by { reads_back(bytes, []) }
+
   var escaped = List<u8>()
-  for byte in bytes {
+  for at, byte in bytes {
+    invariant escaped == written(bytes[..at])
+
     if byte < ' ' or byte == 127 or byte == '\\' {
       escaped.extend(['\\', '0', '0' + byte / 64, '0' + byte / 8 % 8, '0' + byte % 8])
     } else {
@@ -34,6 +72,10 @@ pub fn open_line(path: Str) -> List<u8> {
   // Whatever a file is called, its request is exactly one line.
   claim result.size > 0 and result[result.size - 1] == '\n'
   claim every at in 0..result.size - 1 { not is_control(result[at]) }
+
+  // That line asks for this file.
+  claim result.starts_with("open ")
+    and read_back(result[5..result.size - 1]) == system.raw_name_bytes(path)
 
   var line: List<u8> = ['o', 'p', 'e', 'n', ' ']
   line.extend(field(path))
