@@ -3,7 +3,7 @@ import server/scenarios {
   CommandResult, HostProcess, main_host, read_file, run_command, start_command, wait,
 }
 import ./machine { Editors, Journal, lock_a, mailbox_of_a, post, with_machine }
-import ./mailbox { State, Ticket }
+import ./mailbox { Entry, State, Ticket }
 
 with scenarios, Editors = Journal.new()
 
@@ -190,6 +190,63 @@ test "--wait fails if the copy crashes" {
     id = copy_of(open("a/crash"))
     expect launch.wait_for_exit(11s) == 1
     expect launch.stderr() == "handoff: /here/a/x: copy {id} ended without closing it\n"
+  })
+}
+
+// Returns what an owner would find, if it swept the drafts and read the inbox now.
+fn look_as_owner() -> List<Entry> {
+  main_host().run_function(() => {
+    box = mailbox_of_a()
+    {
+      box.sweep_drafts()
+      var entries = List<Entry>()
+      for name in box.request_names() { entries.append(box.read_request(name) else []) }
+      entries
+    } catch e {
+      panic("{e}")
+    }
+  })
+}
+
+test "an owner that looks while a request is being written neither loses it nor sees a part" {
+  with_machine(() => {
+    _owner = lock_a()
+    operation = each(1..=160)
+    (launch, seen) = sim.pause_at_file_operation(
+      operation,
+      1m,
+      () => {
+        started = start_command("open --app editor a/x a/y")
+        _ = started.wait_for_exit(3s)
+        started
+      },
+      _ => look_as_owner().size,
+    )
+
+    expect seen == 0 or seen == 2
+    if operation == 160 { expect seen == 2 }  // So no step was left out.
+    expect launch.exit_code() is none
+    expect look_as_owner().map(entry => entry.path) == ["/here/a/x", "/here/a/y"]
+  })
+}
+
+test "an owner that looks while a request is being removed never takes it for a new one" {
+  with_machine(() => {
+    _owner = lock_a()
+    launch = start_command("open --app editor a/x")
+    expect launch.wait_for_exit(1s) is none
+    answer_as(:open)
+
+    operation = each(1..=40)
+    (exit_code, seen) = sim.pause_at_file_operation(
+      operation,
+      1m,
+      () => launch.wait_for_exit(1m),
+      _ => look_as_owner(),
+    )
+
+    if operation == 40 { expect seen is none }  // So no step was left out.
+    expect exit_code == 0 and (seen else []).all(entry => entry.answer is not none)
   })
 }
 
