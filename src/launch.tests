@@ -54,6 +54,16 @@ test "a file that fails doesn't stop the others" {
   })
 }
 
+test "a slow copy holds up only its own project's files" {
+  with_machine(() => {
+    _ = open("a/quit")
+    launch = start_command("open --app editor a/x b/y")
+    expect launch.wait_for_exit(2s) is none
+    expect launch.stdout().lines() is [line] and line.ends_with("\t/here/b/y")
+    expect launch.wait_for_exit(1m) == 0
+  })
+}
+
 test "a wrong application or mailbox folder is refused" {
   with_machine(() => {
     expect run_command("open --app nothing a/x") == CommandResult {

@@ -77,6 +77,14 @@ fn edit_files(number: Int) -> u8 {
       continue
     }
 
+    // Its chatter comes first, and then half of its answer.
+    if name == "chatty" {
+      io.write_stdout("loading\nopened {path[..5]}")
+      _ = tasks.sleep(1s)
+      io.write_stdout("{path[5..]}\nclosed /here/a/other\n")
+      continue
+    }
+
     Editors.open(number, Process.pid(), path)
     io.write_stdout("opened {path}\n")
     if name is "brief" | "quit" | "crash" { _ = tasks.sleep(10s) }

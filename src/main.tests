@@ -9,6 +9,15 @@ test "root prints a file's project" with scenarios {
   })
 }
 
+test "a command is refused if nothing says where the mailboxes go" with scenarios {
+  scenarios.run(main, autostart: false, () => {
+    expect run_command("own --app /bin/editor /") == CommandResult {
+      exit_code: 2,
+      stderr: "handoff: HANDOFF_DIR: it's needed if HOME isn't set\n",
+    }
+  })
+}
+
 test "mailboxes go in HANDOFF_DIR, or else XDG_RUNTIME_DIR, or else HOME" with scenarios {
   (variables, folder) = each(
     ("HANDOFF_DIR=/chosen XDG_RUNTIME_DIR=/run HOME=/home", "/chosen"),

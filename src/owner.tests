@@ -1,7 +1,7 @@
 import io
 import sim
 import server/scenarios {
-  CommandResult, main_host, run_command, set_disk_fault, start_command, wait,
+  CommandResult, main_host, read_file, run_command, set_disk_fault, start_command, wait, write_file,
 }
 import ./machine { Editors, Journal, lock_a, mailbox_of_a, post, with_machine }
 import ./mailbox { Posted, State }
@@ -37,6 +37,60 @@ test "an owner feeds the application, and writes down what it says" {
     expect owner.wait_for_exit(1m) == 0
     expect state_of(first, 0) == :closed and state_of(second, 2) is none
     expect Editors.opened() == ["1 /here/a/x", "1 /here/a/brief", "1 /here/a/quit"]
+  })
+}
+
+test "a message may come in pieces, and other lines go to the log" {
+  with_machine(() => {
+    posted = post(["chatty"])
+    owner = start_command(own_a)
+    wait(500ms)
+    expect state_of(posted, 0) is none
+
+    wait(1s)
+    expect state_of(posted, 0) == :open
+    expect owner.stderr().lines() is [line] and line.ends_with(" printed loading")
+  })
+}
+
+test "a new owner empties a large log and sweeps the drafts, but not if it gives way" {
+  with_machine(() => {
+    gives_way = each(true, false)
+    _lock: io.Lock? = if gives_way { lock_a() } else { none }
+    folder = main_host().run_function(() => mailbox_of_a().path.display())
+    write_file("{folder}/log", List.filled((1 << 20) + 1, u8('x')))
+    write_file("{folder}/drafts/left/request", "")
+
+    _ = run_command(own_a)
+    expect (read_file("{folder}/log") == "") != gives_way
+    expect (read_file("{folder}/drafts/left/request") is none) != gives_way
+  })
+}
+
+test "a running owner clears away the request of a launch that was killed" {
+  with_machine(() => {
+    launch = start_command("open --app editor --wait a/x")
+    wait(1s)
+    launch.signal(:kill)
+    expect run_command("open --app editor a/y").exit_code == 0
+    expect main_host().run_function(() => mailbox_of_a().request_names() catch e { panic("{e}") })
+      == []
+  })
+}
+
+test "a file is offered again if its copy ends before the answer can be saved" {
+  with_machine(() => {
+    posted = post(["brief", "quit"])
+    owner = start_command(own_a)
+    wait(1s)
+    set_disk_fault(:full)
+    expect owner.wait_for_exit(1m) == 0
+    set_disk_fault(:ok)
+
+    _ = start_command(own_a)
+    wait(1s)
+    expect Editors.opened() == ["1 /here/a/brief", "1 /here/a/quit", "2 /here/a/quit"]
+    expect state_of(posted, 0) == :lost and state_of(posted, 1) == :open
   })
 }
 

@@ -83,6 +83,18 @@ for name in $'two\nopen lines' $'tab\tand \\0012' $'not \xff text' '-n' 'ends ' 
   test "$(cat journal)" = "$id $top/$name $top/$name/$name"
 done
 
+# A link to the application is another application, but a link to its folder isn't.
+ln -s editor 'other editor'
+ln -s . same
+test "$("$PROGRAM" open --app same/editor a/x | cut -f 2)" = "$first"
+other=$("$PROGRAM" open --app './other editor' a/x | cut -f 2)
+test "$other" != "$first"
+
+# A copy has its first launch's environment, and is told where the mailboxes are.
+id=$(unset HANDOFF_DIR; XDG_RUNTIME_DIR=$top/runtime MARK=mine copy_for a/x)
+grep -qzx MARK=mine "/proc/$id/environ"
+grep -qzxF "HANDOFF_DIR=$top/runtime/handoff" "/proc/$id/environ"
+
 # --wait returns at a close, while the copy goes on.
 test "$(open --wait a/brief | cut -f 1,2)" = "opened	$first
 closed	$first"
@@ -132,9 +144,11 @@ old=$(open --wait a/spawn | tail -n 1 | cut -f 2)
 expect_other_copy "$old" a/y
 kill -0 "$(cat journal.helper)"
 
-# If the mailboxes are removed, the old copy runs on and a new one takes over.
-old=$(copy_for a/x)
+# If the mailboxes are removed, a waiting launch fails, the old copy runs on and a new one takes over.
+start_waiter a/x
+old=$copy
 rm -r mailboxes
+if wait $waiter; then fail "a file counted as closed when its mailbox was removed"; fi
 new=$(copy_for a/x)
 test "$new" != "$old"
 test "$(copy_for a/y)" = "$new"
