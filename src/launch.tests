@@ -54,6 +54,15 @@ test "a file that fails doesn't stop the others" {
   })
 }
 
+test "a copy still gets files after just its inbox is removed" {
+  with_machine(() => {
+    id = copy_of(open("a/x"))
+    main_host().run_function(() => io.remove_tree(mailbox_of_a().inbox()) catch e { panic("{e}") })
+    wait(1s)
+    expect copy_of(open("--timeout 1s a/y")) == id
+  })
+}
+
 test "a slow copy holds up only its own project's files" {
   with_machine(() => {
     _ = open("a/quit")

@@ -66,6 +66,9 @@ pub fn Mailbox.trim_log(self) {
 }
 
 fn try_lock(folder: io.Folder, wait: Duration) -> io.Lock? {
+  claim if succeeds { (result is not none) == (io.Folder.lock returned _) }
+  claim every io.Folder.lock(_, _, _) failed e { fails or e.reason is :busy }
+
   folder.lock(wait) catch io.Error { reason: :busy, .. } { none }
 }
 
@@ -127,11 +130,21 @@ pub fn Mailbox.sweep_drafts(self) {
 
 // Returns the names of the requests, with the oldest first.
 pub fn Mailbox.request_names(self) -> List<Text> {
+  // An inbox that can't be listed isn't taken for an empty one.
+  claim every io.Folder.list_names(_, _) failed e { fails or e.reason is :missing }
+  claim every io.Folder.list_names(_, _) returned names { succeeds and result == names }
+
   @folder.list_names("inbox") catch io.Error { reason: :missing, .. } { [] }
 }
 
 // Returns whether a request's launch is still there, and removes the request if it isn't.
 pub fn Mailbox.keep_if_awaited(self, name: Str) -> Bool {
+  // A request is removed only if its lock was free, and no other failure passes for its absence.
+  claim before Mailbox.discard(_, _) { try_lock returned some(_) }
+  claim if succeeds { result == (try_lock returned none) }
+  claim every try_lock(_, _) failed e { fails or e.reason is :missing }
+  claim every io.Folder.subfolder(_, _) failed e { fails or e.reason is :missing }
+
   is_awaited = (try_lock(@folder.subfolder("inbox/{name}"), 0s)
       is none) catch io.Error { reason: :missing, .. } {
     return false
@@ -193,6 +206,9 @@ fn Mailbox.read_entries(self, name: Str) -> List<Entry> {
 
 // Replaces a file's answer. It does nothing if the request has been withdrawn.
 pub fn Mailbox.save_answer(self, ticket: Ticket, answer: Answer) {
+  claim io.Folder.save called
+  claim every io.Folder.save(_, _, _, _) failed e { fails or e.reason is :missing }
+
   path = "inbox/{ticket.request}/{ticket.index}"
   @folder.save(path, json.encode(answer), durable: false) catch io.Error { reason: :missing, .. } {}
 }

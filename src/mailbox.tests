@@ -14,6 +14,7 @@ test "each application and project has a lock of its own" {
   expect lock is not none and project().try_lock(0s) is none
   expect Mailbox.open("/run/handoff", "/bin/editor", "/other").try_lock(0s) is not none
   expect Mailbox.open("/run/handoff", "/bin/viewer", "/project").try_lock(0s) is not none
+  expect Mailbox.open("/run/handoff", "/bin", "/editor/project").try_lock(0s) is not none
 
   _ = take lock
   expect project().try_lock(0s) is not none

@@ -58,6 +58,9 @@ pub fn own(home: Path, app: Setting, root: Path) -> u8 {
       }
   }
 
+  // A request that came between a look and the start of the watch would wake nobody.
+  claim before Mailbox.request_names(_) { Doorbell.new returned _ }
+
   // Nothing reaches the copy in any other way.
   claim never uses Owner.offer except [Owner.take_up]
   claim never uses Tabs.offer except [Owner.offer]
@@ -210,6 +213,11 @@ fn Owner.read_inbox(edit self) -> List<Text> {
     every name in names {
       if (old @known).has(name) { @known.has(name) } else { Owner.take_up(name: name) called }
     }
+  }
+
+  // Those that have left the inbox are forgotten, so a long-lived owner doesn't collect them.
+  claim every Mailbox.request_names(_) returned names {
+    every name in @known { names.has(name) }
   }
 
   // A failure is reported, and so is tried again.
