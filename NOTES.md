@@ -49,5 +49,5 @@
 - While the disk has no room for a copy's answers, the copy runs on and its launches keep waiting.
 - If a mailbox is removed, its copy runs on and gets no more files, its waiting launches fail, and
   the next launch starts another copy.
-- Lines from an application that aren't messages go to the log. A new owner empties a log that's
-  over 1 MiB.
+- Lines from an application that aren't messages go to the log, cut to 1,000 bytes. A new owner
+  empties a log that's over 1 MiB.

@@ -1,5 +1,5 @@
 #!/bin/bash
-# Sends as many files as fit on a usual command line through one launch.
+# Sends as many files as fit on a usual command line through one launch, and then a backlog.
 set -eu
 
 export HANDOFF_DIR=$PWD/mailboxes
@@ -14,3 +14,21 @@ chmod +x editor
 cd project
 "$PROGRAM" open --app ../editor --wait $(seq $count) > ../out
 diff <(cut -f 1,4 ../out) <(for event in opened closed; do seq -f "$event	$(pwd -P)/%g" $count; done)
+
+# Requests pile up, far beyond what a pipe holds, behind a copy that's slow to start reading.
+cat > ../slow <<END
+#!/bin/sh
+sleep 2
+head -n 9000 | sed 's/^open/opened/'
+END
+chmod +x ../slow
+
+launches=()
+for launch in 1 2 3; do
+  "$PROGRAM" open --app ../slow --timeout 40s $(seq -f "$launch-%0200g" 3000) > "../out$launch" &
+  launches+=($!)
+  sleep 0.4
+done
+for launch in "${launches[@]}"; do wait "$launch"; done
+test "$(cat ../out[123] | wc -l)" = 9000
+test "$(cut -f 2 ../out[123] | sort -u | wc -l)" = 1

@@ -10,6 +10,7 @@ export HANDOFF_DIR=$top/mailboxes JOURNAL=$top/journal
 cat > editor <<'END'
 #!/bin/bash
 trap 'echo "$$ hung up" >> "$JOURNAL"; exit 1' HUP
+trap 'echo "$$ was interrupted" >> "$JOURNAL"; exit 1' INT
 trap 'echo "$$ is quitting" >> "$JOURNAL"; sleep 0.5; exit 0' TERM
 echo $$ >> "$JOURNAL.copies"
 while IFS= read -r -t 30 line; do
@@ -20,6 +21,7 @@ while IFS= read -r -t 30 line; do
     */brief) printf 'closed %s\n' "$name" ;;
     */spawn) sleep 30 & echo $! > "$JOURNAL.helper"; exit ;;
     */quit) exit ;;
+    */noisy) echo "$$ complains" >&2; printf '%0200000d\nclosed %s\n' 0 "$name" ;;
   esac
 done
 sleep 1  # If the owner was killed, its signal comes just after the end of the input.
@@ -131,6 +133,19 @@ wait_for grep -q "$copy is quitting" journal
 expect_other_copy "$copy" a/y
 wait $waiter
 
+# Each signal reaches the copy as itself.
+for pair in 'INT was interrupted' 'HUP hung up'; do
+  start_waiter a/x
+  kill -"${pair%% *}" "$(owner_of "$copy")"
+  if wait $waiter; then fail "a file of a copy that failed counted as closed"; fi
+  grep -qx "$copy ${pair#* }" journal
+done
+
+# A copy's errors go to the log, and so does the start of a long line that isn't a message.
+id=$(open --wait a/noisy | tail -n 1 | cut -f 2)
+grep -qx "$id complains" mailboxes/*/log
+grep -qxF "copy $id printed \"$(printf %01000d 0)...\"" mailboxes/*/log
+
 # A killed owner leaves no stale lock, its copy gets SIGHUP, and a waiting launch is told.
 start_waiter a/x
 kill -9 "$(owner_of "$copy")"
@@ -144,7 +159,7 @@ old=$(open --wait a/spawn | tail -n 1 | cut -f 2)
 expect_other_copy "$old" a/y
 kill -0 "$(cat journal.helper)"
 
-# If the mailboxes are removed, a waiting launch fails, the old copy runs on and a new one takes over.
+# If the mailboxes are removed, a waiter fails, the old copy runs on and a new one takes over.
 start_waiter a/x
 old=$copy
 rm -r mailboxes
