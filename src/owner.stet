@@ -61,7 +61,7 @@ pub fn own(home: Path, app: Setting, root: Path) -> u8 {
   // A request that came between a look and the start of the watch would wake nobody.
   claim before Mailbox.request_names(_) { Doorbell.new returned _ }
 
-  // Nothing reaches the copy in any other way.
+  // Files are offered in no other way, so the claims on `take_up` cover them all.
   claim never uses Owner.offer except [Owner.take_up]
   claim never uses Tabs.offer except [Owner.offer]
   claim never uses protocol.open_line except [Owner.offer]
@@ -293,7 +293,11 @@ fn Owner.take_up(edit self, name: Str) {
     }
   }
 
-  // After a failure, the next round starts on this request afresh.
+  // Only the mailbox can make it fail, and the next round then starts on this request afresh.
+  claim if fails {
+    Mailbox.read_request failed _ or Mailbox.save_answer failed _
+  }
+
   claim if fails { @offers == old @offers and not @known.has(name) }
   claim every other: Text {
     other == name or @known.has(other) == (old @known).has(other)
@@ -315,6 +319,7 @@ fn Owner.take_up(edit self, name: Str) {
 }
 
 fn Owner.offer(edit self, entry: Entry) {
+  // An offer is one line for the copy, and one ticket for its answer to find.
   claim @offers == old @offers + [entry]
   claim @unsent == old @unsent + protocol.open_line(entry.path)
   claim any Tabs.offer(_, name, ticket) returned _ {
