@@ -25,10 +25,11 @@ chmod +x ../slow
 
 launches=()
 for launch in 1 2 3; do
-  "$PROGRAM" open --app ../slow --timeout 40s $(seq -f "$launch-%0200g" 3000) > "../out$launch" &
+  "$PROGRAM" open --app ../slow --wait --timeout 40s $(seq -f "$launch-%0200g" 3000) \
+    > "../out$launch" &
   launches+=($!)
   sleep 0.4
 done
 for launch in "${launches[@]}"; do wait "$launch"; done
-test "$(cat ../out[123] | wc -l)" = 9000
+for event in opened closed; do test "$(cat ../out[123] | grep -c ^$event)" = 9000; done
 test "$(cut -f 2 ../out[123] | sort -u | wc -l)" = 1
