@@ -19,7 +19,7 @@ diff <(cut -f 1,4 ../out) <(for event in opened closed; do seq -f "$event	$(pwd 
 cat > ../slow <<END
 #!/bin/sh
 sleep 2
-head -n 9000 | sed 's/^open/opened/'
+timeout 50 head -n 9000 | sed 's/^open/opened/'
 END
 chmod +x ../slow
 
