@@ -20,6 +20,7 @@ while IFS= read -r -t 30 line; do
   case $name in
     */brief) printf 'closed %s\n' "$name" ;;
     */spawn) sleep 30 & echo $! > "$JOURNAL.helper"; exit ;;
+    */deaf) sleep 30 & echo $! > "$JOURNAL.helper"; exec <&-; touch "$JOURNAL.deaf"; sleep 1; exit ;;
     */quit) exit ;;
     */noisy) echo "$$ complains" >&2; printf '%0200000d\nclosed %s\n' 0 "$name" ;;
   esac
@@ -158,6 +159,12 @@ expect_other_copy "$copy" a/y
 old=$(open --wait a/spawn | tail -n 1 | cut -f 2)
 expect_other_copy "$old" a/y
 kill -0 "$(cat journal.helper)"
+kill "$(cat journal.helper)"
+
+# Nor does it keep the project if a request comes after the copy has stopped reading.
+old=$(copy_for a/deaf)
+wait_for test -e journal.deaf
+expect_other_copy "$old" a/y
 
 # If the mailboxes are removed, a waiter fails, the old copy runs on and a new one takes over.
 start_waiter a/x
