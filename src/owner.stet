@@ -15,6 +15,10 @@ import ./tabs { Tabs, Update }
 const lock_wait = 1s
 const retry_interval = 1s
 
+// How long a copy's output is read after it has exited. A program that it started may keep that
+// open for days, and the project has to pass to a successor long before then.
+const last_output_wait = 200ms
+
 // The exit code of an owner that didn't get the lock, and so has neither worked nor failed.
 pub const gave_way_code = 3
 
@@ -124,7 +128,7 @@ fn Owner.serve(edit self, take child: exec.Child, signals: sockets.SignalQueue) 
 
   copy_id = Exec.pid(child)
   var running = children.Children<Int>.new(system.no_limit)
-  _ = running.add(app_key, :started(child))
+  _ = running.add(app_key, :started(child), stop: exec.StopOptions { read_after: last_output_wait })
   var lines = streams.LineReader.new(system.no_limit)
 
   loop {
