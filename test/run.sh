@@ -84,6 +84,7 @@ for name in $'two\nopen lines' $'tab\tand \\0012' $'not \xff text' '-n' 'ends ' 
   : > journal
   id=$(copy_for -- "$name/$name")
   test "$(cat journal)" = "$id $top/$name $top/$name/$name"
+  test "$("$PROGRAM" root -- "$name/$name")" = "$top/$name"
 done
 
 # A link to the application is another application, but a link to its folder isn't.
