@@ -27,6 +27,7 @@
 ## Other rules that a user would notice
 - A file needn't exist, but its folder has to. A folder can be opened too, and may be its own root.
   With no file, `open` opens the working folder.
+- `root` prints the path's own bytes, with no escapes.
 - A file that fails doesn't stop the others in its launch.
 - A launch prints a project's `opened` lines together, and then its `closed` lines, each in the
   order of the arguments. Projects come in any order.

@@ -3,6 +3,7 @@ import cli
 import exec
 import io
 import settings
+import system
 import ./launch
 import ./owner
 import ./projects
@@ -68,7 +69,7 @@ fn run(command: Handoff) -> u8 {
     :open(files, options) => open(files, options)
     :root(file) => {
       var finder = projects.Finder.new()
-      Console.print(finder.locate(file.path()).root)
+      io.write_stdout(concat([system.raw_name_bytes(finder.locate(file.path()).root), "\n"]))
       0
     }
     :own(root, options) => owner.own(home_folder(), options.app.setting(), root.path())
