@@ -1,11 +1,27 @@
 // These tests run the real main on a simulated machine, whose working folder is /here.
-import server/scenarios { CommandResult, main_host, run_command }
+import sim
+import server/scenarios { CommandResult, main_host, run_command, write_file }
 
 test "root prints a file's project" with scenarios {
   scenarios.run(main, autostart: false, files: [("app/.git", "")], () => {
     expect run_command("root app/a.c") == CommandResult { stdout: "/here/app\n" }
     expect run_command("root nowhere/a.c")
       == CommandResult { exit_code: 1, stderr: "handoff: \"nowhere/\": no such file or folder\n" }
+  })
+}
+
+test "a file that's made just as it's being looked for is found" with scenarios {
+  scenarios.run(main, autostart: false, files: [("app/.git", "")], () => {
+    operation = each(1..=12)
+    (found, made) = sim.pause_at_file_operation(
+      operation,
+      1m,
+      () => run_command("root app/a.c"),
+      _ => write_file("app/a.c", ""),
+    )
+
+    if operation == 12 { expect made is none }  // So no step was left out.
+    expect found == CommandResult { stdout: "/here/app\n" }
   })
 }
 
