@@ -1,4 +1,5 @@
 // These tests run the real main on a simulated machine, whose working folder is /here.
+import file_details
 import sim
 import server/scenarios { CommandResult, main_host, run_command, write_file }
 
@@ -22,6 +23,53 @@ test "a file that's made just as it's being looked for is found" with scenarios 
 
     if operation == 12 { expect made is none }  // So no step was left out.
     expect found == CommandResult { stdout: "/here/app\n" }
+  })
+}
+
+// What the name app/x may stand for.
+type Thing = nothing | file | folder | link_to_file | link_to_new_file
+
+fn put(thing: Thing) {
+  main_host().run_function(() => {
+    {
+      io.remove("app/x")
+      match thing {
+        :nothing => {}
+        :file => io.save("app/x", "")
+        :folder => io.make_folders("app/x")
+        :link_to_file => file_details.make_symlink("../lib/old", "app/x")
+        :link_to_new_file => file_details.make_symlink("../lib/new", "app/x")
+      }
+    } catch e {
+      panic("{e}")
+    }
+  })
+}
+
+// A program of its own, since only a process can be paused between two of its steps.
+fn print_location() -> u8 {
+  var finder = projects.Finder.new()
+  location = finder.locate("{Env.args()[0]}") catch _ { return 1 }
+  Console.print("{location}")
+  0
+}
+
+test "a name that changes during a launch is read as it was or as it is" with scenarios {
+  files: List<(Str, [u8])> = [("app/.git", ""), ("lib/.git", ""), ("lib/old", "")]
+  scenarios.run(print_location, autostart: false, files: files, () => {
+    (before, after) = (each(Thing.all), each(Thing.all))
+    file = each("app/x", "app/x/", "app/x/.", "app/x/..")
+    put(after)
+    as_it_is = run_command(file)
+    put(before)
+    as_it_was = run_command(file)
+
+    operation = each(1..=16)
+    (found, changed) =
+      sim.pause_at_file_operation(operation, 1m, () => run_command(file), _ => put(after))
+    if operation == 1 { expect changed is not none }
+    if operation == 16 { expect changed is none }  // So no step was left out.
+    expect found == as_it_was or found == as_it_is
   })
 }
 
