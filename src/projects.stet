@@ -123,16 +123,24 @@ fn enclosing_paths(path: Str) -> List<Text> {
 
 // Like `io.real_path`, but also for a file that's about to be made, or a link to one.
 fn real_path_of(file: Path) -> Text {
-  io.real_path(file) catch io.Error { reason: :missing, .. } {
-    (folder, _) = split_path(file.display())
-    if io.exists(file) {
-      // It's a link. A loop of links fails for another reason than :missing, so this ends.
-      target = system.decode_file_name(file_details.link_target(file))
-      real_path_of(system.any_path(if target.starts_with("/") { target } else { folder + target }))
-    } else {
-      in_real_folder(file.display())
-    }
+  io.real_path(file) catch e {
+    // "new/" and "new/.." aren't new files, but need a folder that's missing.
+    (folder, name) = split_path(file.display())
+    if e.reason is not :missing or name is "" | "." | ".." { fail e }
+
+    // A loop of links fails for another reason than :missing, so this ends.
+    target = target_of(file) else return in_real_folder(file.display())
+    real_path_of(system.any_path(if target.starts_with("/") { target } else { folder + target }))
   }
+}
+
+// Returns none if `file` isn't a link. It looks only once, since a file may come or go at any time.
+fn target_of(file: Path) -> Text? {
+  target = file_details.link_target(file) catch io.Error { reason: :missing | :invalid, .. } {
+    return none
+  }
+
+  system.decode_file_name(target)
 }
 
 // Resolves the folder of `path`, and keeps its last name as it is.
