@@ -155,6 +155,20 @@ test "a row of failures ends when another launch's owner takes one of the files"
   })
 }
 
+test "a row of failures ends when a later file is answered before an earlier one" {
+  with_machine(() => {
+    launch = start_command("open --app editor a/flaky-1-2-3 a/y")
+    wait(3s)
+    launch.signal(:stop)
+    wait(3s)
+    expect Editors.starts() == 2
+    answer_as(:closed, index: 1)
+
+    launch.signal(:cont)
+    expect launch.wait_for_exit(1m) == 0 and Editors.opened() == ["4 /here/a/flaky-1-2-3"]
+  })
+}
+
 test "a row of failures ends when the launch's owner takes another launch's file" {
   with_machine(() => {
     _earlier = post(["flaky-1-2"])
@@ -312,12 +326,12 @@ test "--wait follows its file to the next copy" {
   })
 }
 
-// Plays an owner whose copy is number 7, and answers the first file of the oldest request.
-fn answer_as(state: State) {
+// Plays an owner whose copy is number 7, and answers a file of the oldest request.
+fn answer_as(state: State, index: Int = 0) {
   main_host().run_function(() => {
     box = mailbox_of_a()
     {
-      ticket = Ticket { request: box.request_names()[0], index: 0 }
+      ticket = Ticket { request: box.request_names()[0], index }
       box.save_answer(ticket, Answer { copy_id: 7, state })
     } catch e {
       panic("{e}")
