@@ -341,18 +341,39 @@ fn answer_as(state: State, index: Int = 0) {
 
 // Has the owner give its last answer and quit, just before one of the launch's next steps. Each
 // step of a whole round of polling is tried in turn.
-fn quit_at_each_step(owner: io.Lock, launch: HostProcess, last_answer: State) {
+fn quit_at_each_step(owner: io.Lock, launch: HostProcess, last_answer: State, index: Int = 0) {
   (_, quit) = sim.pause_at_file_operation(
     each(1..=24),
     1m,
     () => launch.wait_for_exit(1m),
     _ => {
-      answer_as(last_answer)
+      answer_as(last_answer, index)
       expect main_host().run_function(() => FileControl.flock(owner.file, :unlock)) is :done
     },
   )
 
   expect quit is not none
+}
+
+test "three more copies are tried after an answer, whichever file it's for and whenever it comes" {
+  set_time_limit(120s)
+  with_machine(() => {
+    failures = each(1..=3)
+    file = "a/flaky-1-2-3-4-5-6-7"
+    launch = start_command("open --app editor {file} {file} {file}")
+    wait(2s * failures - 1s)
+    launch.signal(:stop)
+    wait(3s)
+    expect Editors.starts() == failures
+
+    // Another launch's owner has the project now.
+    owner = lock_a()
+    launch.signal(:cont)
+    expect launch.wait_for_exit(1s) is none
+
+    quit_at_each_step(owner, launch, :closed, index: each(0..3))
+    expect launch.exit_code() == 1 and Editors.starts() == failures + 3
+  })
 }
 
 test "a file that's closed just as its copy quits is reported as closed" {
