@@ -83,17 +83,23 @@ fn hand_over(options: Options, root: Str, paths: [Text]) -> Bool {
 // covers both the first launch and a copy that quits without reading the request.
 fn Handover.await_answers(self) -> Ending {
   began = Clock.monotonic()
-  var answered = 0, failed_starts = 0, started: exec.ChildId? = none, pause = first_pause
-  while answered < @paths.size {
-    if @posted.answer(answered) is not none {
-      answered += 1
-      failed_starts = 0
+  var next = 0, unanswered = @paths.size, failed_starts = 0
+  var started: exec.ChildId? = none, pause = first_pause
+  while next < @paths.size {
+    if @posted.answer(next) is not none {
+      next += 1
     } else if Clock.monotonic() - began >= @options.timeout {
       return :timed_out
     } else if started is some(child) and Exec.has_ended(child) {
       failed_starts = failures_in_a_row(failed_starts, exec.wait_for_end(child))
       started = none
     } else if started is none and @mailbox.is_vacant() {
+      // Answers come in any order, and until their owner has gone, so only now can they be counted.
+      left = @count_unanswered(next)
+      if left == 0 { return :answered }
+      if left < unanswered { failed_starts = 0 }
+      unanswered = left
+
       if failed_starts == max_failed_starts { return :no_copy }
       started = @start_owner()
       pause = first_pause
@@ -103,6 +109,15 @@ fn Handover.await_answers(self) -> Ending {
   }
 
   :answered
+}
+
+fn Handover.count_unanswered(self, first: Int) -> Int {
+  var count = 0
+  for index in first..@paths.size {
+    if @posted.answer(index) is none { count += 1 }
+  }
+
+  count
 }
 
 // Returns the count after one more owner has ended. One that gave way doesn't end the row, or
