@@ -426,6 +426,16 @@ test "--timeout limits the wait for acceptance, and not the wait for a close" {
   })
 }
 
+test "--timeout holds while an owner is stuck sweeping the drafts" {
+  with_machine(() => {
+    _sweep = main_host().run_function(() => {
+      io.lock("{mailbox_of_a().path}/drafts/") catch e { panic("{e}") }
+    })
+
+    expect start_command("open --app editor --timeout 2s a/x").wait_for_exit(3s) == 1
+  })
+}
+
 // Starts launches under faults. They may be held up meanwhile, as by a disk with no room for their
 // answers, but have to end once the faults are over.
 fn launch_under_faults(arguments: [Str]) -> List<HostProcess> {
