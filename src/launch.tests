@@ -436,6 +436,26 @@ test "--timeout holds while an owner is stuck sweeping the drafts" {
   })
 }
 
+test "--timeout holds wherever an owner or another launch is stuck" {
+  with_machine(() => {
+    _earlier = post(["y"])
+    command = each("own --app /bin/editor /here/a", "open --app editor a/z")
+    operation = each(1..=160)
+    (_, looked) = sim.pause_at_file_operation(
+      operation,
+      1m,
+      () => start_command(command).wait_for_exit(10s),
+      _ => {
+        launch = start_command("open --app editor --timeout 2s a/x")
+        code = launch.wait_for_exit(2500ms)
+        expect code == if launch.stdout() == "" { 1 } else { 0 }
+      },
+    )
+
+    if operation == 160 { expect looked is none }  // So no step was left out.
+  })
+}
+
 // Starts launches under faults. They may be held up meanwhile, as by a disk with no room for their
 // answers, but have to end once the faults are over.
 fn launch_under_faults(arguments: [Str]) -> List<HostProcess> {
