@@ -65,14 +65,15 @@ type Ending = answered | no_copy | timed_out
 fn hand_over(options: Options, root: Str, paths: [Text]) -> Bool {
   // It leaves one request, for all these files, in this project's mailbox.
   claim before Mailbox.open(_, app, project) { app == options.app and project == root }
-  claim before Mailbox.post(_, posted_paths) { posted_paths == paths }
+  claim before Mailbox.post(_, posted_paths, _) { posted_paths == paths }
   claim Mailbox.post.calls.size <= 1
 
   mailbox = Mailbox.open(options.home, options.app, root)
-  posted = mailbox.post(paths)
+  began = Clock.monotonic()
+  posted = mailbox.post(paths, options.timeout)
   handover = Handover { options, root, paths, mailbox, posted }
 
-  var done = handover.report_answers(handover.await_answers())
+  var done = handover.report_answers(handover.await_answers(began))
   if options.waits_for_close { done = done.filter(index => handover.report_close(index)) }
 
   handover.mailbox.withdraw(take handover.posted)
@@ -81,8 +82,7 @@ fn hand_over(options: Options, root: Str, paths: [Text]) -> Bool {
 
 // Waits until each file has an answer, and starts an owner whenever the project has none. That
 // covers both the first launch and a copy that quits without reading the request.
-fn Handover.await_answers(self) -> Ending {
-  began = Clock.monotonic()
+fn Handover.await_answers(self, began: MonotonicTime) -> Ending {
   var next = 0, unanswered = @paths.size, failed_starts = 0
   var started: exec.ChildId? = none, pause = first_pause
   while next < @paths.size {

@@ -426,13 +426,20 @@ test "--timeout limits the wait for acceptance, and not the wait for a close" {
   })
 }
 
-test "--timeout holds while an owner is stuck sweeping the drafts" {
+test "--timeout holds while an owner is stuck sweeping the drafts, and counts that time" {
   with_machine(() => {
-    _sweep = main_host().run_function(() => {
+    _owner = lock_a()
+    sweep = main_host().run_function(() => {
       io.lock("{mailbox_of_a().path}/drafts/") catch e { panic("{e}") }
     })
 
-    expect start_command("open --app editor --timeout 2s a/x").wait_for_exit(3s) == 1
+    launch = start_command("open --app editor --timeout 2s a/x")
+    expect launch.wait_for_exit(1500ms) is none
+    if each(true, false) {
+      expect main_host().run_function(() => FileControl.flock(sweep.file, :unlock)) is :done
+    }
+
+    expect launch.wait_for_exit(1s) == 1
   })
 }
 

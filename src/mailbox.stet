@@ -75,12 +75,13 @@ fn try_lock(folder: io.Folder, wait: Duration) -> io.Lock? {
 // A launch's hold on its request. Dropping it withdraws whatever no owner has read yet.
 pub type Posted { name: Text, folder: io.Folder, lock: io.Lock }
 
-// Leaves a request in the inbox, where it appears complete and already locked.
-pub fn Mailbox.post(self, paths: [Text]) -> Posted {
+// Leaves a request in the inbox, where it appears complete and already locked. Fails if an
+// owner is sweeping the drafts for all of `wait`.
+pub fn Mailbox.post(self, paths: [Text], wait: Duration = forever) -> Posted {
   // Names sort by time, so that an owner takes the oldest request first.
   name = "{Clock.now().micros()}-{codec.hex(Random.bytes(8))}"
 
-  _drafting = @folder.subfolder("drafts").lock(shared: true)  // Keeps `sweep_drafts` away.
+  _drafting = @folder.subfolder("drafts").lock(wait, shared: true)  // Keeps `sweep_drafts` away.
   @folder.make_folders("drafts/{name}", durable: false)
   draft = @folder.subfolder("drafts/{name}")
   lock = draft.lock()
