@@ -68,21 +68,35 @@ fn hand_over(options: Options, root: Str, paths: [Text]) -> Bool {
   claim before Mailbox.post(_, posted_paths, _) { posted_paths == paths }
   claim Mailbox.post.calls.size <= 1
 
+  // With --wait, it succeeds only if each of its files was closed.
+  claim if succeeds and result and options.waits_for_close {
+    every index in 0..paths.size { Handover.report_close(index: index) returned true }
+  }
+
   mailbox = Mailbox.open(options.home, options.app, root)
   began = Clock.monotonic()
   posted = mailbox.post(paths, options.timeout)
   handover = Handover { options, root, paths, mailbox, posted }
 
-  var done = handover.report_answers(handover.await_answers(began))
-  if options.waits_for_close { done = done.filter(index => handover.report_close(index)) }
+  taken = handover.report_answers(handover.await_answers(began))
+  var is_ok = taken.size == paths.size
+  if options.waits_for_close {
+    for index in taken {
+      if not handover.report_close(index) { is_ok = false }
+    }
+  }
 
   handover.mailbox.withdraw(take handover.posted)
-  done.size == paths.size
+  is_ok
 }
 
 // Waits until each file has an answer, and starts an owner whenever the project has none. That
 // covers both the first launch and a copy that quits without reading the request.
 fn Handover.await_answers(self, began: MonotonicTime) -> Ending {
+  // It starts an owner, or gives up on getting one, only if it has just found the project vacant.
+  claim before Handover.start_owner(_) { last Mailbox.is_vacant returned true }
+  claim if succeeds and result is :no_copy { last Mailbox.is_vacant returned true }
+
   var next = 0, unanswered = @paths.size, failed_starts = 0
   var started: exec.ChildId? = none, pause = first_pause
   while next < @paths.size {
@@ -159,6 +173,20 @@ fn Handover.start_owner(self) -> exec.ChildId {
 
 // Prints which copy took each file, and returns the positions of those that were taken.
 fn Handover.report_answers(self, ending: Ending) -> List<Int> {
+  // A file counts as opened only if a copy has answered it, and not with a refusal.
+  claim if succeeds {
+    every index in result {
+      any Posted.answer(_, asked) returned some(answer) {
+        asked == index and answer.state is not :refused(_)
+      }
+    }
+  }
+
+  // Each is listed once, so a list that's as long as the request has them all.
+  claim if succeeds {
+    every at, index in result { at <= index < @paths.size - (result.size - 1 - at) }
+  }
+
   var lines = List<u8>(), taken = List<Int>()
   for index, path in @paths {
     answer = @posted.answer(index) else {

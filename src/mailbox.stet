@@ -50,10 +50,22 @@ pub fn Mailbox.open(home: Path, app: Str, root: Str) -> Mailbox {
 }
 
 // Takes the project's lock, or returns none if another process holds it for all of `wait`.
-pub fn Mailbox.try_lock(self, wait: Duration) -> io.Lock? { try_lock(@folder, wait) }
+pub fn Mailbox.try_lock(self, wait: Duration) -> io.Lock? {
+  claim if succeeds { (result is not none) == (io.Folder.lock returned _) }
+
+  // It's the mailbox's own lock, and no other process can share it.
+  claim io.Folder.subfolder never called
+  claim before io.Folder.lock(_, _, is_shared) { not is_shared }
+
+  try_lock(@folder, wait)
+}
 
 // Whether the project had no owner at some moment during this call.
-pub fn Mailbox.is_vacant(self) -> Bool { @try_lock(0s) is not none }
+pub fn Mailbox.is_vacant(self) -> Bool {
+  claim if succeeds { result == (Mailbox.try_lock returned some(_)) }
+
+  @try_lock(0s) is not none
+}
 
 pub fn Mailbox.inbox(self) -> Path { "{@path}/inbox" }
 pub fn Mailbox.log(self) -> Path { "{@path}/log" }
@@ -92,6 +104,10 @@ pub fn Mailbox.post(self, paths: [Text], wait: Duration = forever) -> Posted {
 
 // Returns the latest answer for one file. Fails if someone has removed the request.
 pub fn Posted.answer(self, index: Int) -> Answer? {
+  claim if succeeds {
+    last read_answer(_, asked) returned found and asked == index and found == result
+  }
+
   answer = read_answer(@folder, index)
   if answer is none and not @folder.exists("request") { fail @folder.error("request", :missing) }
   answer
@@ -208,6 +224,9 @@ fn Mailbox.read_entries(self, name: Str) -> List<Entry> {
 // Replaces a file's answer. It does nothing if the request has been withdrawn.
 pub fn Mailbox.save_answer(self, ticket: Ticket, answer: Answer) {
   claim io.Folder.save called
+
+  // A save to any other path would fail as missing too, and pass for a request that has gone.
+  claim before io.Folder.save(_, name, _, _) { name == "inbox/{ticket.request}/{ticket.index}" }
   claim every io.Folder.save(_, _, _, _) failed e { fails or e.reason is :missing }
 
   path = "inbox/{ticket.request}/{ticket.index}"

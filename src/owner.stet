@@ -124,7 +124,10 @@ fn Owner.serve(edit self, take child: exec.Child, signals: sockets.SignalQueue) 
   // Open files count as closed only if the copy exits with 0. Either way, it tries to tell them.
   claim Tabs.at_exit.calls.size == 1
   claim every Tabs.at_exit(_, is_clean) returned _ { is_clean == (result is :exited(0)) }
-  claim after Tabs.at_exit(_, _) returned _ { Owner.save_answers called }
+  claim after Tabs.at_exit(_, _) returned news {
+    Owner.note(updates: news) called
+      and after Owner.note(_, _, _) returned _ { Owner.save_answers called }
+  }
 
   copy_id = Exec.pid(child)
   var running = children.Children<Int>.new(system.no_limit)
@@ -161,6 +164,9 @@ fn Owner.serve(edit self, take child: exec.Child, signals: sockets.SignalQueue) 
 }
 
 fn Owner.hear(edit self, edit lines: streams.LineReader, take bytes: List<u8>, copy_id: Int) {
+  // Whatever a message means for the launches is queued for them, under this copy's id.
+  claim after Tabs.hear(_, _) returned news { Owner.note(updates: news, copy_id: copy_id) called }
+
   while lines.next_from_buffer(edit bytes, false) catch _ { panic("lines have no limit") } {
     if protocol.parse(lines.line()) is some(message) {
       @note(@tabs.hear(message), copy_id)
