@@ -82,3 +82,15 @@ test "a log is kept until it's over 1 MiB" {
   project().trim_log()
   expect io.read(project().log()).size == if size == 1 << 20 { size } else { 0 }
 }
+
+// A running owner may be of an earlier release than the launch, so these are real files' bytes.
+test "a request and its answers are read as they were written" {
+  posted = project().post([])
+  posted.folder.save("request", `{"paths":["/project/a","/project/b","/project/c"]}`)
+  posted.folder.save("0", `{"copy_id":7,"state":"open"}`)
+  posted.folder.save("2", `{"copy_id":7,"state":{"refused":"too large"}}`)
+
+  entries = project().read_request(posted.name) else panic("its launch is still here")
+  expect entries.map(entry => (entry.path, entry.answer?.state))
+    == [("/project/a", :open), ("/project/b", none), ("/project/c", :refused("too large"))]
+}
