@@ -10,8 +10,17 @@
 - **How does the application take requests?** The spec doesn't say. Here it reads and writes lines,
   and a file counts as accepted only once the application says so.
 - **What if the owner itself is killed?** Its copy gets SIGHUP and the end of its input, and not
-  SIGKILL, so that it can save work. One that ignores both runs on beside its successor, but gets no
-  more files.
+  SIGKILL, so that it can save work. The successor doesn't wait for it, so the two can overlap. The
+  old copy gets no more files, but can still read those that it was sent and hadn't answered, which
+  are then open in both. SIGKILL would prevent that, and lose unsaved work.
+- **Should a file that crashes every copy fail other launches?** Here it can. Each copy is offered
+  the oldest request first, so a launch behind that file may use up its three tries on it. Offering
+  a request last once a copy has died on it would avoid that, but files would open out of order.
+- **Is there a limit on what a copy prints?** Here there's none. The log grows for as long as one
+  copy runs, on the disk that all mailboxes need, and the owner keeps a line in memory until it
+  ends. A limit would lose some of the application's errors.
+- **Should a marker count if another user made it?** Here it does, so anyone who makes /tmp/.git
+  decides that the copy for files in /tmp runs in /tmp. Git ignores such folders.
 
 ## Rules that must always hold
 1. My file goes to the copy for the nearest project that encloses it, and a relative path means
@@ -27,10 +36,14 @@
 ## Other rules that a user would notice
 - A file needn't exist, but its folder has to. A folder can be opened too, and may be its own root.
   With no file, `open` opens the working folder.
+- A file can fail if its path is within 14 bytes of the system's limit, which leaves no room to
+  look for a marker.
+- A launch keeps three or four files open for each project. Those beyond its hard limit fail.
 - `root` prints the path's own bytes, with no escapes.
 - A file that fails doesn't stop the others in its launch.
 - A launch prints a project's `opened` lines together, and then its `closed` lines, each in the
-  order of the arguments. Projects come in any order.
+  order of the arguments. Projects come in any order. If it can't print, it stops waiting for that
+  project, and exits with 1.
 - An application is known by its folder's real path and its own name, so two links to one program
   are two applications.
 - A copy has the environment of the launch that started it, with HANDOFF_DIR set, and no terminal.
@@ -38,7 +51,7 @@
   a disk that no other machine uses.
 - A launch gives up on a project when three owners in a row that it started have failed or have
   answered nothing. An answer to one of its files ends the row, and so does an owner of its own that
-  answered anyone. Its files behind one that crashes every copy fail too.
+  answered anyone. Files behind one that crashes every copy can fail too, even another launch's.
 - `handoff own` exits with 3 if the project already has an owner. That neither counts as a failure
   nor ends a row of them.
 - A launch that's killed or times out withdraws its request, but a copy that has been sent the file
@@ -47,8 +60,10 @@
   opens it again.
 - SIGTERM, SIGINT or SIGHUP to an owner is passed on to its copy. The project stays that copy's
   until it exits, and launches wait meanwhile.
+- A launch takes a free project's lock for an instant, to see that it's free. If it's suspended just
+  then, the project's other launches wait until it resumes or ends.
 - While the disk has no room for a copy's answers, the copy runs on and its launches keep waiting.
 - If a mailbox is removed, its copy runs on and gets no more files, its waiting launches fail, and
   the next launch starts another copy.
 - Lines from an application that aren't messages go to the log, cut to 1,000 bytes. A new owner
-  empties a log that's over 1 MiB.
+  empties a log that's over 1 MiB. A last line with no newline is dropped, as it may be cut short.
