@@ -20,7 +20,8 @@ while IFS= read -r -t 30 line; do
   case $name in
     */brief) printf 'closed %s\n' "$name" ;;
     */spawn) sleep 30 & echo $! > "$JOURNAL.helper"; exit ;;
-    */deaf) sleep 30 & echo $! > "$JOURNAL.helper"; exec <&-; touch "$JOURNAL.deaf"; sleep 1; exit ;;
+    */deaf) sleep 30 & echo $! > "$JOURNAL.helper"
+      exec <&-; touch "$JOURNAL.deaf"; sleep 1; exit ;;
     */quit) exit ;;
     */noisy) echo "$$ complains" >&2; printf '%0200000d\nclosed %s\n' 0 "$name" ;;
   esac
