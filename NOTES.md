@@ -1,18 +1,6 @@
 # Notes
 
 ## Open questions about the spec
-- **Is the owner the launch's own process?** Here it's a background copy of it, as after a fork.
-  Otherwise the first `--wait` couldn't return until the whole application had quit.
-- **Does a running outer project take an inner project's files?** Here it doesn't. The inner
-  project gets a copy of its own, so where a file goes never depends on what happens to be running.
-- **What marks a project's root, and where do other files go?** The spec doesn't say. README.md
-  lists the markers. Files outside every project share one copy, whose root is `/`.
-- **How does the application take requests?** The spec doesn't say. Here it reads and writes lines,
-  and a file counts as accepted only once the application says so.
-- **What if the owner itself is killed?** Its copy gets SIGHUP and the end of its input, and not
-  SIGKILL, so that it can save work. The successor doesn't wait for it, so the two can overlap. The
-  old copy gets no more files, but can still read those that it was sent and hadn't answered, which
-  are then open in both. SIGKILL would prevent that, and lose unsaved work.
 - **Should a file that crashes every copy fail other launches?** Here it can. Each copy is offered
   the oldest request first, so a launch behind that file may use up its three tries on it. Offering
   a request last once a copy has died on it would avoid that, but files would open out of order.
@@ -34,6 +22,14 @@
 6. No file's name can pose as a second request.
 
 ## Other rules that a user would notice
+- The owner is a background process, so the first launch's `--wait` returns when its file is closed.
+- An inner project gets a copy of its own, even while an outer one is running.
+- Only the markers in README.md make a root, and files outside every project share a copy in `/`.
+- The application reads and writes the lines in README.md, and a file counts as accepted only once
+  it says so.
+- If an owner is killed, its copy gets SIGHUP and the end of its input, so that it can save work.
+  The successor doesn't wait for it, so the two can overlap. The old copy gets no more files, but
+  can still read those that it was sent and hadn't answered, which are then open in both.
 - A file needn't exist, but its folder has to. A folder can be opened too, and may be its own root.
   With no file, `open` opens the working folder.
 - A file can fail if its path is within 14 bytes of the system's limit, which leaves no room to
