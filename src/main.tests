@@ -11,6 +11,21 @@ test "root prints a file's project" with scenarios {
   })
 }
 
+test "a stranger's marker in a folder like /tmp doesn't make it a project" with scenarios {
+  scenarios.run(main, autostart: false, files: [("drop/.git", "")], () => {
+    main_host().run_function(() => {
+      {
+        file_details.chmod("drop", 0o1777)
+        file_details.chown("drop/.git", 2000, none)
+      } catch e {
+        panic("{e}")
+      }
+    })
+
+    expect run_command("root drop/x") == CommandResult { stdout: "/\n" }
+  })
+}
+
 test "a file that's made just as it's being looked for is found" with scenarios {
   scenarios.run(main, autostart: false, files: [("app/.git", "")], () => {
     operation = each(1..=12)
