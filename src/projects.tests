@@ -1,4 +1,5 @@
 import system { FakeDisk }
+import unix { FakeProcess, Process }
 
 // The working folder is /here.
 fn disk() -> FakeDisk {
@@ -17,7 +18,7 @@ fn disk() -> FakeDisk {
   fake
 }
 
-with Fs, Disk, FileInfo, FileControl = disk()
+with Fs, Disk, FileInfo, FileControl = disk(), Process = FakeProcess.new()
 
 fn locate(file: Path) -> Location {
   var finder = Finder.new()
@@ -92,4 +93,48 @@ test "one finder gives each file its nearest root, in any order" (marked: [Place
     root = place.enclosing.first_where(folder => roots.has(folder)) else "/"
     expect finder.locate(system.any_path(path)) == Location { path, root }
   }
+}
+
+table User  | id: Int {
+  superuser | 0
+  me        | 1000
+  colleague | 1001
+  stranger  | 1002
+}
+
+type Shape = file | folder | link_to_mine | link_to_strangers | broken_link | looping_link
+
+fn plant(marker: Path, shape: Shape, user: User) {
+  match shape {
+    :file => io.save(marker, "")
+    :folder => io.make_folders(marker)
+    :link_to_mine => file_details.make_symlink("/here/app/src/a.c", marker)
+    :link_to_strangers => file_details.make_symlink("/here/loose/d.txt", marker)
+    :broken_link => file_details.make_symlink("nothing", marker)
+    :looping_link => file_details.make_symlink(".git", marker)
+  }
+
+  file_details.chown(marker, user.id, none)
+}
+
+test "only I and its owner can make a project of a folder that everyone may write to" {
+  Process.own_user = User.me.id
+  file_details.chown("app/src/a.c", User.me.id, none)
+  file_details.chown("loose/d.txt", User.stranger.id, none)
+
+  (mode, is_public) = each((0o755, false), (0o1775, false), (0o777, true), (0o1733, true))
+  host = each(User.superuser, :me, :colleague)
+  io.make_folders("app/drop")
+  file_details.chmod("app/drop", mode)
+  file_details.chown("app/drop", host.id, none)
+
+  var makers: List<User> = [each(User.all)]
+  plant("app/drop/.git", each(Shape.all), makers[0])
+  if each(true, false) {
+    makers.push(each(User.me, :stranger))
+    plant("app/drop/.handoff-root", :file, makers[1])
+  }
+
+  is_project = not is_public or makers.has(:me) or makers.has(host)
+  expect locate("app/drop/x").root == if is_project { "/here/app/drop" } else { "/here/app" }
 }
