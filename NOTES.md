@@ -7,8 +7,9 @@
 - **Is there a limit on what a copy prints?** Here there's none. The log grows for as long as one
   copy runs, on the disk that all mailboxes need, and the owner keeps a line in memory until it
   ends. A limit would lose some of the application's errors.
-- **Should a marker count if another user made it?** Here it does, so anyone who makes /tmp/.git
-  decides that the copy for files in /tmp runs in /tmp. Git ignores such folders.
+- **Should a marker count if it's mine but a stranger named it?** Here it does, as only its owner is
+  looked at. A stranger can rename my file in a folder that everyone may write to and that lacks the
+  sticky bit, or hard-link it into /tmp where `fs.protected_hardlinks` is off.
 
 ## Rules that must always hold
 1. My file goes to the copy for the nearest project that encloses it, and a relative path means
@@ -20,6 +21,7 @@
 5. I'm told that my file is closed only when the copy that took it is done with it. If that copy
    crashes, I'm told so, and I'm not left waiting.
 6. No file's name can pose as a second request.
+7. Nobody else can make a folder like /tmp into my project.
 
 ## Other rules that a user would notice
 - The owner is a background process, so the first launch's `--wait` returns when its file is closed.

@@ -2,9 +2,12 @@
 import file_details
 import io
 import system
+import unix { Process }
 
-// A folder that holds any of these is the root of a project.
+// A folder is the root of a project if it holds one of these that counts.
 const markers: List<Text> = [".git", ".hg", ".jj", ".svn", ".handoff-root"]
+
+const everyone_may_write = 0o002
 
 // Both paths are absolute and have no links, so each file and each project has one spelling.
 pub data Location { path: Text, root: Text }
@@ -85,10 +88,35 @@ pub fn Finder.locate(edit self, file: Path) -> Location {
 
 fn has_marker(folder: Str) -> Bool {
   claim if succeeds {
-    io.exists never failed and result == (io.exists returned true)
+    file_details.metadata never failed and result == (may_mark returned true)
   }
 
-  markers.any(marker => io.exists(system.any_path("{folder}/{marker}")))
+  // A marker is judged by its own owner, even if it's a link.
+  claim before file_details.metadata(_, follows_link) { not follows_link }
+  claim before may_mark(user, marked) {
+    last file_details.metadata returned some(marker) and marker.user == user and marked == folder
+  }
+
+  markers.any(name => {
+    file_details.metadata(system.any_path("{folder}/{name}"), false) is some(marker)
+      and may_mark(marker.user, folder)
+  })
+}
+
+// Whether a marker of this user's counts in this folder.
+fn may_mark(user: Int, folder: Str) -> Bool {
+  // A stranger can't make a project of a folder like /tmp, and a shared checkout is still one.
+  claim if succeeds {
+    if last file_details.metadata returned some(found) {
+      is_stranger = user != found.user and not (Process.user returned user)
+      result != (is_stranger and (found.mode & everyone_may_write) != 0)
+    } else {
+      not result
+    }
+  }
+
+  details = file_details.metadata(system.any_path(folder), false) else return false
+  user == Process.user() or user == details.user or (details.mode & everyone_may_write) == 0
 }
 
 // Whether the first `size` bytes of `path` are whole names, as /a is of /a/b and isn't of /ab.
