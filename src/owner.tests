@@ -1,7 +1,9 @@
+import file_details
 import io
 import sim
 import server/scenarios {
-  CommandResult, main_host, read_file, run_command, set_disk_fault, start_command, wait, write_file,
+  CommandResult, main_host, read_file, read_file_bytes, run_command, set_disk_fault, start_command,
+  wait, write_file,
 }
 import ./machine { Editors, Journal, lock_a, mailbox_of_a, post, with_machine }
 import ./mailbox { Posted, State }
@@ -64,6 +66,50 @@ test "a new owner empties a large log and sweeps the drafts, but not if it gives
     _ = run_command(own_a)
     expect (read_file("{folder}/log") == "") != gives_way
     expect (read_file("{folder}/drafts/left/request") is none) != gives_way
+  })
+}
+
+table Burst  | size: Int {
+  byte       | 1
+  some_lines | 100_000
+  rest       | (1 << 20) - (64 << 10)  // This just fills a log that has been cut.
+  full       | 1 << 20
+  flood      | 3 << 20
+}
+
+// What the copy does after a burst. An owner is started whenever it's needed.
+type Then = idles | takes_file | quits | crashes
+type Bursts = List<(Burst, Then)> where it.size <= 4
+
+test "a log that passes 1 MiB is cut to its last 64 KiB, and no other is touched" (bursts: Bursts) {
+  set_time_limit(120s)
+  with_machine(() => {
+    log = main_host().run_function(() => mailbox_of_a().log())
+    var expected = List<u8>(), starts = 1
+    expect run_command("open --app editor a/x").exit_code == 0
+
+    for number, (burst, then) in bursts {
+      if then is :quits | :crashes {
+        name = if then is :quits { "quit" } else { "crash" }
+        expect run_command("open --app editor a/{name}").exit_code == 0
+        wait(9900ms)
+      }
+
+      bytes = "{number}abcdef".repeat(burst.size / 7 + 1).bytes[..burst.size]
+      main_host()
+        .run_function(() => file_details.append(log, bytes, 0o600) catch e { panic("{e}") })
+      expected.extend(bytes)
+      if expected.size > 1 << 20 { expected = copy expected.last_items(64 << 10) }
+
+      if then is :takes_file { expect run_command("open --app editor a/x").exit_code == 0 }
+      wait(5s)
+      found = read_file_bytes(log.display()) else []
+      expect found.size == expected.size and found == expected
+
+      expect run_command("open --app editor a/x").exit_code == 0
+      if then is :quits | :crashes { starts += 1 }
+      expect Editors.starts() == starts
+    }
   })
 }
 
