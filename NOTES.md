@@ -4,9 +4,6 @@
 - **Should a file that crashes every copy fail other launches?** Here it can. Each copy is offered
   the oldest request first, so a launch behind that file may use up its three tries on it. Offering
   a request last once a copy has died on it would avoid that, but files would open out of order.
-- **Is there a limit on what a copy prints?** Here there's none. The log grows for as long as one
-  copy runs, on the disk that all mailboxes need, and the owner keeps a line in memory until it
-  ends. A limit would lose some of the application's errors.
 - **Should a marker count if it's mine but a stranger named it?** Here it does, as only its owner is
   looked at. A stranger can rename my file in a folder that everyone may write to and that lacks the
   sticky bit, or hard-link it into /tmp where `fs.protected_hardlinks` is off.
@@ -63,5 +60,7 @@
 - While the disk has no room for a copy's answers, the copy runs on and its launches keep waiting.
 - If a mailbox is removed, its copy runs on and gets no more files, its waiting launches fail, and
   the next launch starts another copy.
-- Lines from an application that aren't messages go to the log, cut to 1,000 bytes. A new owner
-  empties a log that's over 1 MiB. A last line with no newline is dropped, as it may be cut short.
+- Lines from an application that aren't messages go to the log, cut to 1,000 bytes. A last line with
+  no newline is dropped, as it may be cut short.
+- A log is cut by bytes, so its first line may be a part of one. While a project has no owner,
+  nothing cuts what's written by the programs that its last copy started.

@@ -1,4 +1,4 @@
-// Wakes an owner when its inbox changes, so that an idle one does no work.
+// Wakes an owner when its inbox changes, so that a request needn't wait for its next round.
 import tasks
 import unix { Watch, Watcher }
 

@@ -16,7 +16,9 @@ import json { Json }
 import sha256
 import system
 
-const max_old_log_bytes = 1 << 20
+// A log that passes the first size is cut to the second.
+const max_log_bytes = 1 << 20
+const kept_log_bytes = 64 << 10
 
 // What has become of a file. It's `lost` if the copy ended badly while it had the file open.
 pub type State = open | closed | lost | refused(Text)
@@ -70,10 +72,28 @@ pub fn Mailbox.is_vacant(self) -> Bool {
 pub fn Mailbox.inbox(self) -> Path { "{@path}/inbox" }
 pub fn Mailbox.log(self) -> Path { "{@path}/log" }
 
-// Empties the log if earlier copies have made it large. Those who have it open only append to it.
-pub fn Mailbox.trim_log(self) {
-  if @folder.stat("log") is some(log) and log.size > max_old_log_bytes {
-    @folder.open_to_write("log", create: false).resize(0)
+// An owner's hold on the log. A copy writes to it even once it's been removed, so it's kept open.
+pub type OpenLog { file: io.File? }
+
+pub fn Mailbox.open_log(self) -> OpenLog {
+  file: io.File? = @folder.open_to_write("log", create: false) catch io.Error {
+    reason: :missing | :link,
+    ..,
+  } {
+    none
+  }
+
+  OpenLog { file }
+}
+
+// Cuts a large log to its end. That's done in place, which needs no room on the disk, and lets
+// those who have it open go on appending to it.
+pub fn OpenLog.trim(self) {
+  file = @file else return
+  size = file.size()
+  if size > max_log_bytes and file.read_exact(size - kept_log_bytes, kept_log_bytes) is some(end) {
+    file.write_at(0, end)
+    file.resize(kept_log_bytes)
   }
 }
 

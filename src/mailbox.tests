@@ -76,11 +76,21 @@ test "a mailbox is private, even in a folder that others can read" {
   expect file_details.metadata(project().path, true)?.mode == 0o700
 }
 
-test "a log is kept until it's over 1 MiB" {
+test "a log is kept until it's over 1 MiB, and is then cut even if the disk is full" {
   size = each(1 << 20, (1 << 20) + 1)
   io.save(project().log(), List.filled(size, u8('x')))
-  project().trim_log()
-  expect io.read(project().log()).size == if size == 1 << 20 { size } else { 0 }
+  log = project().open_log()
+  Fs.free_bytes = 0
+  log.trim()
+  expect io.read(project().log()).size == if size == 1 << 20 { size } else { 64 << 10 }
+}
+
+test "a log that's been removed is still cut, since its copy still writes to it" {
+  io.save(project().log(), List.filled(2 << 20, u8('x')))
+  (log, copys_end) = (project().open_log(), io.open(project().log()))
+  io.remove_tree("/run/handoff")
+  log.trim()
+  expect copys_end.size() == 64 << 10
 }
 
 // A running owner may be of an earlier release than the launch, so these are real files' bytes.

@@ -7,13 +7,16 @@ import streams
 import system
 import tasks
 import ./doorbell { Doorbell }
-import ./mailbox { Answer, Entry, Mailbox, Ticket }
+import ./mailbox { Answer, Entry, Mailbox, OpenLog, Ticket }
 import ./protocol
 import ./tabs { Tabs, Update }
 
 // A launch takes a free lock for a moment, to see that it's free. An owner outwaits that.
 const lock_wait = 1s
-const retry_interval = 1s
+
+// The longest time between two rounds. A copy writes straight to the log, which wakes nobody, and
+// what the disk failed to do has to be tried again.
+const round_interval = 1s
 
 // How long a copy's output is read after it has exited. A program that it started may keep that
 // open for days, and the project has to pass to a successor long before then.
@@ -27,6 +30,7 @@ const app_key = 0
 
 type Owner {
   mailbox: Mailbox,
+  log: OpenLog,
   doorbell: Doorbell,
   tabs: Tabs,
   // The requests in the inbox that have been read.
@@ -72,11 +76,12 @@ pub fn own(home: Path, app: Setting, root: Path) -> u8 {
 
   mailbox = Mailbox.open(home, app, root.display())
   _lock = mailbox.try_lock(lock_wait) else return gave_way_code
-  mailbox.trim_log()
+  log = mailbox.open_log()
+  log.trim()
   mailbox.sweep_drafts()
 
   doorbell = Doorbell.new(mailbox.inbox())
-  var owner = Owner { mailbox, doorbell, tabs: Tabs.new() }
+  var owner = Owner { mailbox, log, doorbell, tabs: Tabs.new() }
   owner.log_new(owner.read_inbox())
   if owner.unsent.is_empty() { fail error.other("no request was waiting") }
 
@@ -137,9 +142,8 @@ fn Owner.serve(edit self, take child: exec.Child, signals: sockets.SignalQueue) 
   loop {
     // If the application has closed its input, these requests stay in the inbox for the next copy.
     _ = running.send(app_key, replace(edit @unsent, []))
-    patience = if @troubles.is_empty() { forever } else { retry_interval }
     (_, is_watching, signal) =
-      tasks.race(() => running.wait(), () => @doorbell.wait(), () => signals.next(patience))
+      tasks.race(() => running.wait(), () => @doorbell.wait(), () => signals.next(round_interval))
     if not is_watching { @doorbell = Doorbell.polling() }
 
     // The application decides whether to quit, and the owner keeps the lock until it has.
@@ -152,15 +156,21 @@ fn Owner.serve(edit self, take child: exec.Child, signals: sockets.SignalQueue) 
         :output(_, bytes) => @hear(edit lines, bytes, copy_id)
         :exited(_, ending) => {
           @note(@tabs.at_exit(ending.status is :exited(0)), copy_id)
-          @log_new(@save_answers())
+          @log_new(@trim_log() + @save_answers())
           return ending.status
         }
         :error(_, _) | :writable(_) => {}
       }
     }
 
-    @log_new(@save_answers() + @read_inbox())
+    @log_new(@trim_log() + @save_answers() + @read_inbox())
   }
+}
+
+// Returns the failures. Do this before saving anything, since the log may have filled the disk.
+fn Owner.trim_log(self) -> List<Text> {
+  @log.trim() catch e { return ["{e}"] }
+  []
 }
 
 fn Owner.hear(edit self, edit lines: streams.LineReader, take bytes: List<u8>, copy_id: Int) {

@@ -55,16 +55,17 @@ test "a message may come in pieces, and other lines go to the log" {
   })
 }
 
-test "a new owner empties a large log and sweeps the drafts, but not if it gives way" {
+test "a new owner cuts a large log and sweeps the drafts, but not if it gives way" {
   with_machine(() => {
     gives_way = each(true, false)
     _lock: io.Lock? = if gives_way { lock_a() } else { none }
     folder = main_host().run_function(() => mailbox_of_a().path.display())
-    write_file("{folder}/log", List.filled((1 << 20) + 1, u8('x')))
+    (start, end) = ("x".repeat(1 << 20), "y".repeat(64 << 10))
+    write_file("{folder}/log", start + end)
     write_file("{folder}/drafts/left/request", "")
 
     _ = run_command(own_a)
-    expect (read_file("{folder}/log") == "") != gives_way
+    expect read_file("{folder}/log") == if gives_way { start + end } else { end }
     expect (read_file("{folder}/drafts/left/request") is none) != gives_way
   })
 }
