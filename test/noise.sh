@@ -14,6 +14,8 @@ while IFS= read -r -t 30 line; do
   name=${line#open }
   case $name in
     */last) echo 'last words' >&2 ;;
+    */endless) head -c 300000000 /dev/zero | tr '\0' x; echo ;;
+    */wordy) printf 'refused %s\tbecause%01000000d\n' "$name" 0; continue ;;
   esac
 
   echo "opened $name"
@@ -43,3 +45,14 @@ test "$(stat -c %s "$log")" -ge $((64 << 10))
 
 test "$(copy_for p/last)" = "$copy"
 test "$(tail -n 1 "$log")" = 'last words'
+
+# A line of 300 MB comes before one answer, and a reason of 1 MB is part of the next.
+test "$(copy_for p/endless)" = "$copy"
+code=0
+open p/wordy 2> err || code=$?
+test $code = 1
+grep -q "p/wordy: copy $copy refused it: .\?because0000" err
+
+test "$(copy_for p/next)" = "$copy"
+owner=$(awk '/^PPid/ { print $2 }' "/proc/$copy/status")
+test "$(awk '/^VmHWM/ { print $2 }' "/proc/$owner/status")" -le 30000  # Its peak, in KiB.
