@@ -77,6 +77,17 @@ fn edit_files(number: Int) -> u8 {
       continue
     }
 
+    // wordy-N-M is refused in a line of N bytes and then a false answer, written M bytes at a time.
+    if name.split('-').list() is ["wordy", size, piece] {
+      start = "refused {path}\t".pad_end(size.to_int() else 0, 'x')
+      for part in "{start}opened /here/a/huge\n".bytes.chunks(piece.to_int() else 1) {
+        io.write_stdout(part)
+        _ = tasks.sleep(1ms)
+      }
+
+      continue
+    }
+
     // Its chatter comes first, and then half of its answer.
     if name == "chatty" {
       io.write_stdout("loading\nopened {path[..5]}")

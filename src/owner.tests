@@ -55,6 +55,22 @@ test "a message may come in pieces, and other lines go to the log" {
   })
 }
 
+test "just the first 64 KiB of a line is read, however it arrives, and the next line is whole" {
+  with_machine(() => {
+    size = each(100, 65_516, 65_517, 65_518, 65_535, 65_536, 65_537, 131_072, 1_000_000)
+    name = "wordy-{size}-{each(10_000, 65_536, 65_537, 2_000_000)}"
+    posted = post([name, "huge", "x"])
+    _ = start_command(own_a)
+    wait(1s)
+
+    start = "refused /here/a/{name}\t"
+    line = start.pad_end(size, 'x') + "opened /here/a/huge"
+    :refused(reason) = state_of(posted, 0) else panic("it wasn't refused")
+    expect start.size + reason.size == min(line.size, 65_536) and line.starts_with(start + reason)
+    expect state_of(posted, 1) == :refused("it's too large") and state_of(posted, 2) == :open
+  })
+}
+
 test "a new owner cuts a large log and sweeps the drafts, but not if it gives way" {
   with_machine(() => {
     gives_way = each(true, false)
