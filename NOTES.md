@@ -19,6 +19,7 @@
    crashes, I'm told so, and I'm not left waiting.
 6. No file's name can pose as a second request.
 7. Nobody else can make a folder like /tmp into my project.
+8. However much a copy prints, its answers still reach me, and its owner stays small.
 
 ## Other rules that a user would notice
 - The owner is a background process, so the first launch's `--wait` returns when its file is closed.
@@ -61,6 +62,6 @@
 - If a mailbox is removed, its copy runs on and gets no more files, its waiting launches fail, and
   the next launch starts another copy.
 - Lines from an application that aren't messages go to the log, cut to 1,000 bytes. A last line with
-  no newline is dropped, as it may be cut short.
+  no newline is dropped, as it may be cut short, unless it's longer than 64 KiB.
 - A log is cut by bytes, so its first line may be a part of one. While a project has no owner,
   nothing cuts what's written by the programs that its last copy started.

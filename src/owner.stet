@@ -3,10 +3,10 @@ import children
 import error
 import exec
 import sockets
-import streams
 import system
 import tasks
 import ./doorbell { Doorbell }
+import ./lines { Lines }
 import ./mailbox { Answer, Entry, Mailbox, OpenLog, Ticket }
 import ./protocol
 import ./tabs { Tabs, Update }
@@ -137,7 +137,7 @@ fn Owner.serve(edit self, take child: exec.Child, signals: sockets.SignalQueue) 
   copy_id = Exec.pid(child)
   var running = children.Children<Int>.new(system.no_limit)
   _ = running.add(app_key, :started(child), stop: exec.StopOptions { read_after: last_output_wait })
-  var lines = streams.LineReader.new(system.no_limit)
+  var output = Lines.new()
 
   loop {
     // If the application has closed its input, these requests stay in the inbox for the next copy.
@@ -153,7 +153,7 @@ fn Owner.serve(edit self, take child: exec.Child, signals: sockets.SignalQueue) 
 
     while running.next() is some(event) {
       match take event {
-        :output(_, bytes) => @hear(edit lines, bytes, copy_id)
+        :output(_, bytes) => for line in output.add(bytes) { @hear(line, copy_id) }
         :exited(_, ending) => {
           @note(@tabs.at_exit(ending.status is :exited(0)), copy_id)
           @log_new(@trim_log() + @save_answers())
@@ -173,16 +173,14 @@ fn Owner.trim_log(self) -> List<Text> {
   []
 }
 
-fn Owner.hear(edit self, edit lines: streams.LineReader, take bytes: List<u8>, copy_id: Int) {
+fn Owner.hear(edit self, line: [u8], copy_id: Int) {
   // Whatever a message means for the launches is queued for them, under this copy's id.
   claim after Tabs.hear(_, _) returned news { Owner.note(updates: news, copy_id: copy_id) called }
 
-  while lines.next_from_buffer(edit bytes, false) catch _ { panic("lines have no limit") } {
-    if protocol.parse(lines.line()) is some(message) {
-      @note(@tabs.hear(message), copy_id)
-    } else {
-      Log.line("copy {copy_id} printed {lines.line().utf8_lossy()}")
-    }
+  if protocol.parse(line) is some(message) {
+    @note(@tabs.hear(message), copy_id)
+  } else {
+    Log.line("copy {copy_id} printed {line.utf8_lossy()}")
   }
 }
 

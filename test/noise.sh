@@ -15,6 +15,7 @@ while IFS= read -r -t 30 line; do
   case $name in
     */last) echo 'last words' >&2 ;;
     */endless) head -c 300000000 /dev/zero | tr '\0' x; echo ;;
+    */chatty) seq 500000 ;;
     */wordy) printf 'refused %s\tbecause%01000000d\n' "$name" 0; continue ;;
   esac
 
@@ -53,6 +54,9 @@ open p/wordy 2> err || code=$?
 test $code = 1
 grep -q "p/wordy: copy $copy refused it: .\?because0000" err
 
-test "$(copy_for p/next)" = "$copy"
+# The owner writes these short lines to the log itself.
+test "$(copy_for p/chatty)" = "$copy"
+test "$(stat -c %s "$log")" -le $((2 << 20))
+
 owner=$(awk '/^PPid/ { print $2 }' "/proc/$copy/status")
 test "$(awk '/^VmHWM/ { print $2 }' "/proc/$owner/status")" -le 30000  # Its peak, in KiB.
