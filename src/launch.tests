@@ -2,7 +2,7 @@ import sim
 import server/scenarios {
   CommandResult, HostProcess, main_host, read_file, run_command, start_command, wait,
 }
-import ./machine { Editors, Journal, lock_a, mailbox_of_a, post, with_machine }
+import ./machine { Editors, Journal, Style, lock_a, mailbox_of_a, post, with_machine }
 import ./mailbox { Entry, State, Ticket }
 
 with scenarios, Editors = Journal.new()
@@ -124,6 +124,80 @@ test "a launch gives up on a file that crashes every copy" {
     expect read_file(log.trim_chars("\""))
       == "handoff: \"/bin/editor\" took no file, and ended with code 3\n".repeat(3)
     expect Editors.starts() == 4 and open("a/y").exit_code == 0
+  })
+}
+
+type File = good | bad1 | bad2
+type Files = List<File> where 1 <= it.size <= 4
+
+// The time until the next launch, which may come before the first crash or after it.
+table Gap | time: Duration {
+  short   | 20ms
+  long    | 250ms
+}
+
+type Launches = List<(Files, Gap)> where it.size <= 3
+
+fn check_bad_files(style: Style, launches: [(Files, Gap)]) {
+  Editors.set_style(style)
+  var queue = List<Text>(), started = List<(HostProcess, List<Text>)>()
+  for (files, gap) in launches {
+    var paths = List<Text>()
+    for file in files {
+      paths.push(
+        "/here/a/{file.name}{if file is :good { "{queue.size + paths.size}" } else { "" }}"
+      )
+    }
+
+    queue.extend(paths)
+    started.push((start_command("open --app editor {paths.join(" ")}"), paths))
+    wait(gap.time)
+  }
+
+  // Each launch prints its good files in order, and names just its bad ones, with the log.
+  for (launch, paths) in started {
+    bad = paths.filter(path => path.contains("/bad"))
+    expect launch.wait_for_exit(1m) == if bad.is_empty() { 0 } else { 1 }
+    expect launch.stdout().lines().map(line => copy (line.cut_last('\t').1 else ""))
+      == paths.filter(path => not bad.has(path))
+    expect launch.stderr().lines().map(line => copy (line.split_text(": ").get(1) else "")) == bad
+    expect launch.stderr().lines().all(line => line.contains("/log"))
+  }
+
+  wait(5s)
+  crashes = Editors.crashes()
+  for at, path in queue {
+    if path.contains("/bad") {
+      expect crashes.count((_, killer) => killer == path) <= 4
+      continue
+    }
+
+    // A good file is opened once. After the first crash, no file ahead of it ends its copy.
+    [line] =
+      Editors.opened().filter(line => line.ends_with(path)) else panic("{path} wasn't opened once")
+    number = line.cut(' ').0.to_int() else panic("no copy is named")
+    if number > 1 and crashes.get(number) is some(killer) { expect not queue[..at].has(killer) }
+  }
+
+  expect Editors.starts() <= crashes.size + 1 and Editors.most_running() <= 1
+}
+
+test "two bad files fail alone, in any queue and for any editor" (
+  style: Style,
+  launches: Launches,
+) {
+  set_time_limit(120s)
+  with_machine(() => check_bad_files(style, launches))
+}
+
+test "a bad file that's asked for again and again is still just one bad file" {
+  with_machine(() => {
+    again: Files = [:bad1, :bad2, :bad1, :bad1]
+    check_bad_files(each(Style.all), [
+      (again, each(Gap.all)),
+      (again, :long),
+      ([:good, :bad1], :short),
+    ])
   })
 }
 

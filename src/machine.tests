@@ -9,24 +9,34 @@ import ./main
 
 // What the editors have done. A copy is known here by the order in which it started.
 pub shared port Editors = Journal {
+  set_style,
+  style,
   start,
   open,
+  crash,
   stop,
   starts,
   running,
   most_running,
   opened,
   last_opener,
+  crashes,
 }
 
 pub type Journal {
+  chosen_style: Style? = none,
   start_count: Int = 0,
   running_count: Int = 0,
   peak: Int = 0,
   lines: List<Text> = [],
   // The number and process id of the newest copy that has opened each file.
   openers: Map<Text, (Int, Int)> = Map(),
+  // The bad file that ended each copy, by the copy's number.
+  killers: Map<Int, Text> = Map(),
 }
+
+fn Journal.set_style(edit self, style: Style) { @chosen_style = style }
+fn Journal.style(self) -> Style? { @chosen_style }
 
 fn Journal.start(edit self) -> Int {
   @start_count += 1
@@ -40,16 +50,17 @@ fn Journal.open(edit self, number: Int, id: Int, path: Str) {
   if (@openers.get(path)?.0 else 0) < number { @openers[path] = (number, id) }
 }
 
+fn Journal.crash(edit self, number: Int, path: Str) { @killers[number] = path }
 fn Journal.stop(edit self) { @running_count -= 1 }
 fn Journal.starts(self) -> Int { @start_count }
 fn Journal.running(self) -> Int { @running_count }
 fn Journal.most_running(self) -> Int { @peak }
 fn Journal.opened(self) -> List<Text> { @lines }
 fn Journal.last_opener(self, path: Str) -> Int? { @openers.get(path)?.1 }
+fn Journal.crashes(self) -> Map<Int, Text> { @killers }
 
 pub fn Journal.new() -> Journal { Journal {} }
 
-// A file's name tells this editor what to do with it.
 fn run_editor() -> u8 {
   number = Editors.start()
   code = edit_files(number) catch _ { 1 }
@@ -57,7 +68,44 @@ fn run_editor() -> u8 {
   code
 }
 
+// How an editor goes through the requests that are waiting, if a test has set its style.
+pub type Style =
+  | in_turn
+  | reads_ahead  // It looks at them all before it answers any.
+  | backward
+  | background  // It goes on answering for a second after it has read a bad one.
+
+// Takes 200 ms to start, and exits with 9 at a file whose name begins with "bad".
+fn edit_in_style(number: Int, style: Style) -> u8 {
+  _ = tasks.sleep(200ms)
+  var killer: Text? = none, patience: Duration = forever
+  while tasks.limit_waits(patience, () => Stdin.read(1 << 16)) is :ok(bytes) {
+    var paths: List<Text> = bytes.utf8_lossy().lines().map(line => line.trim_prefix("open "))
+    if style is :backward { paths.reverse() }
+    if style is :reads_ahead { paths.sort_by(path => not path.contains("/bad")) }
+
+    for path in paths {
+      if not path.contains("/bad") {
+        Editors.open(number, Process.pid(), path)
+        io.write_stdout("opened {path}\n")
+      } else if style is :background {
+        if killer is none { killer = path }
+        patience = 1s
+      } else {
+        Editors.crash(number, path)
+        return 9
+      }
+    }
+  }
+
+  Editors.crash(number, killer else return 0)
+  9
+}
+
+// A file's name tells this editor what to do with it.
 fn edit_files(number: Int) -> u8 {
+  if Editors.style() is some(style) { return edit_in_style(number, style) }
+
   var input = io.stdin()
   while input.read_line() is some(line) {
     path = line.utf8_lossy().trim_prefix("open ")
