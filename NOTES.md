@@ -1,9 +1,6 @@
 # Notes
 
 ## Open questions about the spec
-- **Should a file that crashes every copy fail other launches?** Here it can. Each copy is offered
-  the oldest request first, so a launch behind that file may use up its three tries on it. Offering
-  a request last once a copy has died on it would avoid that, but files would open out of order.
 - **Should a marker count if it's mine but a stranger named it?** Here it does, as only its owner is
   looked at. A stranger can rename my file in a folder that everyone may write to and that lacks the
   sticky bit, or hard-link it into /tmp where `fs.protected_hardlinks` is off.
@@ -20,6 +17,7 @@
 6. No file's name can pose as a second request.
 7. Nobody else can make a folder like /tmp into my project.
 8. However much a copy prints, its answers still reach me, and its owner stays small.
+9. One file that crashes the application never keeps my other files from opening.
 
 ## Other rules that a user would notice
 - The owner is a background process, so the first launch's `--wait` returns when its file is closed.
@@ -45,9 +43,14 @@
 - A copy has the environment of the launch that started it, with HANDOFF_DIR set, and no terminal.
 - Launches meet only if they use the same folder for mailboxes, which has to be an absolute path on
   a disk that no other machine uses.
-- A launch gives up on a project when three owners in a row that it started have failed or have
-  answered nothing. An answer to one of its files ends the row, and so does an owner of its own that
-  answered anyone. Files behind one that crashes every copy can fail too, even another launch's.
+- A copy has failed unless it answered something and exited with 0. If it had answered something,
+  its failure can't be the first of a file's three.
+- When a file fails for ending three copies, so does every request for it that's waiting. A later
+  request starts afresh.
+- A launch gives up on a project when twelve owners in a row that it started have failed or have
+  answered nothing. It's three if none could note a copy's failure, as when the application can't be
+  run or the owners are killed. A copy's answer to one of its files ends the row, and so does an
+  owner of its own whose copy answered anyone.
 - `handoff own` exits with 3 if the project already has an owner. That neither counts as a failure
   nor ends a row of them.
 - A launch that's killed or times out withdraws its request, but a copy that has been sent the file

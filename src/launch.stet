@@ -4,6 +4,7 @@ import exec
 import io
 import system
 import tasks
+import ./backlog
 import ./mailbox { Answer, Mailbox, Posted }
 import ./owner
 import ./projects
@@ -17,8 +18,12 @@ const first_pause = 1ms
 const longest_pause = 100ms
 
 // How many of a launch's owners may fail in a row before it gives up. Without a limit, an
-// application that always crashes would be started forever.
+// application that can't be run would be started forever.
 const max_failed_starts = 3
+
+// The same, once owners are looking for the file that makes their copies fail. Two bad files take
+// seven copies.
+const max_copies = 12
 
 spec fn were_located(paths: [Text], root: Str) -> Bool {
   every path in paths {
@@ -60,7 +65,7 @@ pub fn open_files(options: Options, files: [Path]) -> Bool {
 type Handover { options: Options, root: Text, paths: List<Text>, mailbox: Mailbox, posted: Posted }
 
 // Why a launch stopped waiting for answers.
-type Ending = answered | no_copy | timed_out
+type Ending = answered | no_copy(tries: Int) | timed_out
 
 fn hand_over(options: Options, root: Str, paths: [Text]) -> Bool {
   // It leaves one request, for all these files, in this project's mailbox.
@@ -95,9 +100,9 @@ fn hand_over(options: Options, root: Str, paths: [Text]) -> Bool {
 fn Handover.await_answers(self, began: MonotonicTime) -> Ending {
   // It starts an owner, or gives up on getting one, only if it has just found the project vacant.
   claim before Handover.start_owner(_) { last Mailbox.is_vacant returned true }
-  claim if succeeds and result is :no_copy { last Mailbox.is_vacant returned true }
+  claim if succeeds and result is :no_copy(_) { last Mailbox.is_vacant returned true }
 
-  var next = 0, unanswered = @paths.size, failed_starts = 0
+  var next = 0, replies = 0, failed_starts = 0
   var started: exec.ChildId? = none, pause = first_pause
   while next < @paths.size {
     if @posted.answer(next) is not none {
@@ -109,12 +114,13 @@ fn Handover.await_answers(self, began: MonotonicTime) -> Ending {
       started = none
     } else if started is none and @mailbox.is_vacant() {
       // Answers come in any order, and until their owner has gone, so only now can they be counted.
-      left = @count_unanswered(next)
-      if left == 0 { return :answered }
-      if left < unanswered { failed_starts = 0 }
-      unanswered = left
+      tally = @tally()
+      if tally.unanswered == 0 { return :answered }
+      if tally.replies > replies { failed_starts = 0 }
+      replies = tally.replies
 
-      if failed_starts == max_failed_starts { return :no_copy }
+      limit = if @posted.has_met_failure() { max_copies } else { max_failed_starts }
+      if failed_starts >= limit { return :no_copy(limit) }
       started = @start_owner()
       pause = first_pause
     } else {
@@ -125,13 +131,20 @@ fn Handover.await_answers(self, began: MonotonicTime) -> Ending {
   :answered
 }
 
-fn Handover.count_unanswered(self, first: Int) -> Int {
-  var count = 0
-  for index in first..@paths.size {
-    if @posted.answer(index) is none { count += 1 }
+// `replies` counts the files that a copy has accepted or refused.
+type Tally { unanswered: Int = 0, replies: Int = 0 }
+
+fn Handover.tally(self) -> Tally {
+  var tally = Tally {}
+  for index in 0..@paths.size {
+    match @posted.answer(index)?.state {
+      none => tally.unanswered += 1
+      some(:given_up) => {}
+      some(:open | :closed | :lost | :refused(_)) => tally.replies += 1
+    }
   }
 
-  count
+  tally
 }
 
 // Returns the count after one more owner has ended. One that gave way doesn't end the row, or
@@ -173,11 +186,11 @@ fn Handover.start_owner(self) -> exec.ChildId {
 
 // Prints which copy took each file, and returns the positions of those that were taken.
 fn Handover.report_answers(self, ending: Ending) -> List<Int> {
-  // A file counts as opened only if a copy has answered it, and not with a refusal.
+  // A file counts as opened only if a copy has accepted it.
   claim if succeeds {
     every index in result {
       any Posted.answer(_, asked) returned some(answer) {
-        asked == index and answer.state is not :refused(_)
+        asked == index and answer.state is :open | :closed | :lost
       }
     }
   }
@@ -190,15 +203,17 @@ fn Handover.report_answers(self, ending: Ending) -> List<Int> {
   var lines = List<u8>(), taken = List<Int>()
   for index, path in @paths {
     answer = @posted.answer(index) else {
-      Log.line("handoff: {path}: {@why_unanswered(ending)}")
+      Log.line("handoff: {path}: {@why_not_taken(ending)}")
       continue
     }
 
-    if answer.state is :refused(reason) {
-      Log.line("handoff: {path}: copy {answer.copy_id} refused it: {reason}")
-    } else {
-      taken.push(index)
-      lines.extend(@line("opened", answer, path))
+    match answer.state {
+      :refused(reason) => Log.line("handoff: {path}: copy {answer.copy_id} refused it: {reason}")
+      :given_up => Log.line("handoff: {path}: {@why_not_taken(:no_copy(backlog.max_strikes))}")
+      :open | :closed | :lost => {
+        taken.push(index)
+        lines.extend(@line("opened", answer, path))
+      }
     }
   }
 
@@ -206,9 +221,9 @@ fn Handover.report_answers(self, ending: Ending) -> List<Int> {
   taken
 }
 
-fn Handover.why_unanswered(self, ending: Ending) -> LogLine {
+fn Handover.why_not_taken(self, ending: Ending) -> LogLine {
   match ending {
-    :no_copy => "{max_failed_starts} copies ended without taking it. See {@mailbox.log()}"
+    :no_copy(tries) => "{tries} copies ended without taking it. See {@mailbox.log()}"
     :timed_out => "no copy took it in {@options.timeout}, though one still may"
     :answered => "its answer was removed"
   }

@@ -1,6 +1,6 @@
 import sim
 import server/scenarios {
-  CommandResult, HostProcess, main_host, read_file, run_command, start_command, wait,
+  CommandResult, HostProcess, main_host, read_file, run_command, start_command, wait, write_file,
 }
 import ./machine { Editors, Journal, Style, lock_a, mailbox_of_a, post, with_machine }
 import ./mailbox { Entry, State, Ticket }
@@ -121,6 +121,7 @@ test "a launch gives up on a file that crashes every copy" {
     expect launch.exit_code == 1 and launch.stdout.ends_with("\t/here/a/x\n")
     (message, some(log)) = launch.stderr.trim().cut_text(" See ") else panic("no log is named")
     expect message == "handoff: /here/a/poison: 3 copies ended without taking it."
+    wait(1s)  // The last owner tells the launch before it writes its last line.
     expect read_file(log.trim_chars("\""))
       == "handoff: \"/bin/editor\" took no file, and ended with code 3\n".repeat(3)
     expect Editors.starts() == 4 and open("a/y").exit_code == 0
@@ -207,16 +208,44 @@ test "a launch gives up on copies that keep quitting cleanly without an answer" 
   })
 }
 
+test "an application that takes nothing is started three times for a file, and twelve for many" {
+  with_machine(() => {
+    (count, starts) = each((1, 3), (2, 7), (3, 10), (4, 12), (100, 12))
+    name = each("poison", "ignored")
+    for number in 0..count { write_file("a/{number}/{name}", "") }
+
+    launch = open(List.filled_by(count, number => "a/{number}/{name}").join(" "))
+    expect launch.exit_code == 1 and launch.stdout == "" and launch.stderr.lines().size == count
+    wait(5s)
+    expect Editors.starts() == starts
+  })
+}
+
+test "a copy that answers and exits with 0 counts against no file, however many do" {
+  with_machine(() => {
+    expect open("a/quit ".repeat(15) + "a/x").exit_code == 0 and Editors.starts() == 16
+  })
+}
+
+test "an answer ends a row of failed copies, so a launch may outlast more than twelve" {
+  with_machine(() => {
+    files = List.filled_by(7, at => "a/flaky-{3 * at + 1}-{3 * at + 2}")
+    expect open(files.join(" ")).exit_code == 0 and Editors.starts() == 21
+  })
+}
+
 test "only three failures in a row make a launch give up" {
   with_machine(() => {
-    (last_file, exit_code) = each(("flaky-4-5", 0), ("flaky-4-5-6", 1))
-    expect open("a/flaky-1-2 a/{last_file}").exit_code == exit_code and Editors.starts() == 6
+    kind = each("flaky", "fatal")
+    (last_file, exit_code) = each(("{kind}-4-5", 0), ("{kind}-4-5-6", 1))
+    expect open("a/{kind}-1-2 a/{last_file}").exit_code == exit_code and Editors.starts() == 6
   })
 }
 
 test "a row of failures ends when another launch's owner takes one of the files" {
   with_machine(() => {
-    launch = start_command("open --app editor a/flaky-1-2 a/flaky-4")
+    kind = each("flaky", "fatal")
+    launch = start_command("open --app editor a/{kind}-1-2 a/{kind}-4")
     wait(3s)
     launch.signal(:stop)
     wait(3s)
@@ -225,13 +254,14 @@ test "a row of failures ends when another launch's owner takes one of the files"
 
     launch.signal(:cont)
     expect launch.wait_for_exit(1m) == 0
-    expect Editors.opened() == ["3 /here/a/flaky-1-2", "5 /here/a/flaky-4"]
+    expect Editors.opened() == ["3 /here/a/{kind}-1-2", "5 /here/a/{kind}-4"]
   })
 }
 
 test "a row of failures ends when a later file is answered before an earlier one" {
   with_machine(() => {
-    launch = start_command("open --app editor a/flaky-1-2-3 a/y")
+    kind = each("flaky", "fatal")
+    launch = start_command("open --app editor a/{kind}-1-2-3 a/y")
     wait(3s)
     launch.signal(:stop)
     wait(3s)
@@ -239,15 +269,16 @@ test "a row of failures ends when a later file is answered before an earlier one
     answer_as(:closed, index: 1)
 
     launch.signal(:cont)
-    expect launch.wait_for_exit(1m) == 0 and Editors.opened() == ["4 /here/a/flaky-1-2-3"]
+    expect launch.wait_for_exit(1m) == 0 and Editors.opened() == ["4 /here/a/{kind}-1-2-3"]
   })
 }
 
 test "a row of failures ends when the launch's owner takes another launch's file" {
   with_machine(() => {
-    _earlier = post(["flaky-1-2"])
-    expect open("a/flaky-4-5").exit_code == 0
-    expect Editors.opened() == ["3 /here/a/flaky-1-2", "6 /here/a/flaky-4-5"]
+    kind = each("flaky", "fatal")
+    _earlier = post(["{kind}-1-2"])
+    expect open("a/{kind}-4-5").exit_code == 0
+    expect Editors.opened() == ["3 /here/a/{kind}-1-2", "6 /here/a/{kind}-4-5"]
   })
 }
 
@@ -260,9 +291,16 @@ test failures_in_a_row {
 
 test "launches that race to start a broken application all give up" {
   with_machine(() => {
-    file: Str = "a/flaky-1-2-3-4-5-6-7"
+    file: Str = "a/fatal-1-2-3-4-5-6-7"
     launches = simulate(only: [], () => tasks.map_index(2, _ => open(file)))
     expect launches.all(launch => launch.exit_code == 1) and Editors.starts() == 6
+  })
+}
+
+test "launches that race with one bad file share its tries" {
+  with_machine(() => {
+    launches = simulate(only: [], () => tasks.map_index(2, _ => open("a/flaky-1-2-3-4-5-6-7")))
+    expect launches.all(launch => launch.exit_code == 1) and 3 <= Editors.starts() <= 4
   })
 }
 
@@ -433,7 +471,7 @@ test "three more copies are tried after an answer, whichever file it's for and w
   set_time_limit(120s)
   with_machine(() => {
     failures = each(1..=3)
-    file = "a/flaky-1-2-3-4-5-6-7"
+    file = "a/fatal-1-2-3-4-5-6-7"
     launch = start_command("open --app editor {file} {file} {file}")
     wait(2s * failures - 1s)
     launch.signal(:stop)

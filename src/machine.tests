@@ -2,7 +2,7 @@
 import file_details
 import io
 import tasks
-import unix { Process }
+import unix { Process, ProcessControl }
 import server/scenarios { main_host }
 import ./mailbox { Mailbox, Posted }
 import ./main
@@ -114,9 +114,11 @@ fn edit_files(number: Int) -> u8 {
     if name == "ignored" { return 0 }
 
     // flaky-1-2 crashes the first and second copies after a moment. Any other takes it and quits.
-    is_flaky = name.starts_with("flaky")
+    // fatal-1-2 takes their owners with them, so that nobody notes the failure.
+    is_flaky = name.starts_with("flaky") or name.starts_with("fatal")
     if is_flaky and name.split('-').has("{number}") {
       _ = tasks.sleep(2s)
+      if name.starts_with("fatal") { _ = ProcessControl.signal(Process.identity().parent, :kill) }
       return 3
     }
 

@@ -6,6 +6,7 @@
 //     inbox/NAME/          a request, locked by its launch for as long as that's waiting
 //     inbox/NAME/request   the paths to open
 //     inbox/NAME/0, 1, …   the latest answer for each path
+//     inbox/NAME/strikes   there once a copy has failed while the request was waiting
 //
 // The inbox belongs to the project and not to a process, so what one owner leaves unanswered is
 // already where the next will look. The system drops a lock when its process ends, so none goes
@@ -20,8 +21,9 @@ import system
 const max_log_bytes = 1 << 20
 const kept_log_bytes = 64 << 10
 
-// What has become of a file. It's `lost` if the copy ended badly while it had the file open.
-pub type State = open | closed | lost | refused(Text)
+// What has become of a file. It's `lost` if the copy ended badly while it had the file open, and
+// `given_up` if too many copies failed without taking it.
+pub type State = open | closed | lost | refused(Text) | given_up
 
 // `copy_id` is the application's process id.
 pub data Answer { copy_id: Int, state: State }
@@ -30,10 +32,16 @@ pub Answer is Json { is_saved = true }
 data Request { paths: List<Text> }
 Request is Json { is_saved = true }
 
+// How many failed copies are blamed on one of a request's files. Its later ones haven't been tried
+// alone yet, and so have none.
+pub data Strikes { index: Int, count: u8 }
+pub Strikes is Json { is_saved = true }
+
 // Names one file of one request.
 pub data Ticket { request: Text, index: Int }
 
-pub data Entry { ticket: Ticket, path: Text, answer: Answer? }
+// `strikes` is none unless the request has waited through a copy's failure.
+pub data Entry { ticket: Ticket, path: Text, answer: Answer?, strikes: u8? = none }
 
 // Everything goes through the open folder. If someone removes it and a launch makes another, the
 // old owner then can't take requests that are meant for the new one.
@@ -131,6 +139,14 @@ pub fn Posted.answer(self, index: Int) -> Answer? {
   answer = read_answer(@folder, index)
   if answer is none and not @folder.exists("request") { fail @folder.error("request", :missing) }
   answer
+}
+
+// Whether an owner has noted that its copy failed while this request was waiting.
+pub fn Posted.has_met_failure(self) -> Bool { @folder.exists("strikes") }
+
+fn read_strikes(request: io.Folder) -> Strikes? {
+  saved = request.read("strikes") catch io.Error { reason: :missing, .. } { return none }
+  json.decode_saved<Strikes>(saved)
 }
 
 fn read_answer(request: io.Folder, index: Int) -> Answer? {
@@ -232,10 +248,12 @@ fn Mailbox.read_entries(self, name: Str) -> List<Entry> {
   }
 
   folder = @folder.subfolder("inbox/{name}")
+  struck = read_strikes(folder)
   var entries = List<Entry>()
   for index, path in json.decode_saved<Request>(folder.read("request")).paths {
     ticket = Ticket { request: name, index }
-    entries.push(Entry { ticket, path, answer: read_answer(folder, index) })
+    strikes: u8? = struck.map(file => if file.index == index { file.count } else { 0 })
+    entries.push(Entry { ticket, path, answer: read_answer(folder, index), strikes })
   }
 
   entries
@@ -251,4 +269,14 @@ pub fn Mailbox.save_answer(self, ticket: Ticket, answer: Answer) {
 
   path = "inbox/{ticket.request}/{ticket.index}"
   @folder.save(path, json.encode(answer), durable: false) catch io.Error { reason: :missing, .. } {}
+}
+
+// Replaces a request's strikes. It does nothing if the request has been withdrawn.
+pub fn Mailbox.save_strikes(self, name: Str, strikes: Strikes) {
+  path = "inbox/{name}/strikes"
+  @folder.save(
+    path,
+    json.encode(strikes),
+    durable: false,
+  ) catch io.Error { reason: :missing, .. } {}
 }

@@ -104,3 +104,14 @@ test "a request and its answers are read as they were written" {
   expect entries.map(entry => (entry.path, entry.answer?.state))
     == [("/project/a", :open), ("/project/b", none), ("/project/c", :refused("too large"))]
 }
+
+test "strikes are read as they were written, and belong to one file" {
+  posted = project().post(["/project/a", "/project/b"])
+  expect not posted.has_met_failure()
+  expect project().read_entries(posted.name).map(entry => entry.strikes) == [none, none]
+
+  posted.folder.save("strikes", `{"index":1,"count":2}`)
+  posted.folder.save("0", `{"copy_id":7,"state":"given_up"}`)
+  expect posted.has_met_failure() and posted.answer(0)?.state == :given_up
+  expect project().read_entries(posted.name).map(entry => entry.strikes) == [0, 2]
+}

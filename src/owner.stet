@@ -5,6 +5,7 @@ import exec
 import sockets
 import system
 import tasks
+import ./backlog { Backlog }
 import ./doorbell { Doorbell }
 import ./lines { Lines }
 import ./mailbox { Answer, Entry, Mailbox, OpenLog, Ticket }
@@ -32,13 +33,12 @@ type Owner {
   mailbox: Mailbox,
   log: OpenLog,
   doorbell: Doorbell,
+  backlog: Backlog,
   tabs: Tabs,
   // The requests in the inbox that have been read.
   known: Set<Text> = Set(),
   // The lines that haven't been handed to the application yet.
   unsent: List<u8> = [],
-  // Every file that has been offered to this copy.
-  offers: ProofOnly<List<Entry>> = proof_only([]),
   unsaved: Map<Ticket, Answer> = Map(),
   // Whether this copy has accepted or refused any file.
   has_answered: Bool = false,
@@ -69,8 +69,10 @@ pub fn own(home: Path, app: Setting, root: Path) -> u8 {
   // A request that came between a look and the start of the watch would wake nobody.
   claim before Mailbox.request_names(_) { Doorbell.new returned _ }
 
-  // Files are offered in no other way, so the claims on `take_up` cover them all.
-  claim never uses Owner.offer except [Owner.take_up]
+  // Files are queued and offered in no other way, so the claims on these functions cover them all.
+  claim never uses Backlog.add except [Owner.take_up]
+  claim never uses Backlog.next except [Owner.offer_files]
+  claim never uses Owner.offer except [Owner.offer_files]
   claim never uses Tabs.offer except [Owner.offer]
   claim never uses protocol.open_line except [Owner.offer]
 
@@ -81,9 +83,9 @@ pub fn own(home: Path, app: Setting, root: Path) -> u8 {
   mailbox.sweep_drafts()
 
   doorbell = Doorbell.new(mailbox.inbox())
-  var owner = Owner { mailbox, log, doorbell, tabs: Tabs.new() }
+  var owner = Owner { mailbox, log, doorbell, backlog: Backlog.new(), tabs: Tabs.new() }
   owner.log_new(owner.read_inbox())
-  if owner.unsent.is_empty() { fail error.other("no request was waiting") }
+  if owner.backlog.held.is_empty() { fail error.other("no request was waiting") }
 
   status = sockets.receive_signals([:term, :int, :hup], signals => {
     owner.serve(start_app(app, root), signals)
@@ -140,6 +142,8 @@ fn Owner.serve(edit self, take child: exec.Child, signals: sockets.SignalQueue) 
   var output = Lines.new()
 
   loop {
+    @offer_files()
+
     // If the application has closed its input, these requests stay in the inbox for the next copy.
     _ = running.send(app_key, replace(edit @unsent, []))
     (_, is_watching, signal) =
@@ -155,8 +159,10 @@ fn Owner.serve(edit self, take child: exec.Child, signals: sockets.SignalQueue) 
       match take event {
         :output(_, bytes) => for line in output.add(bytes) { @hear(line, copy_id) }
         :exited(_, ending) => {
-          @note(@tabs.at_exit(ending.status is :exited(0)), copy_id)
+          is_clean = ending.status is :exited(0)
+          @note(@tabs.at_exit(is_clean), copy_id)
           @log_new(@trim_log() + @save_answers())
+          if not (is_clean and @has_answered) { @log_new(@save_blame(copy_id)) }
           return ending.status
         }
         :error(_, _) | :writable(_) => {}
@@ -195,6 +201,7 @@ fn Owner.note(edit self, updates: [Update], copy_id: Int) {
   }
 
   for update in updates {
+    @backlog.settle(update.ticket)
     @unsaved[update.ticket] = Answer { copy_id, state: update.state }
   }
 }
@@ -218,6 +225,23 @@ fn Owner.save_answers(edit self) -> List<Text> {
 
     @unsaved.swap_remove(ticket)
     @has_answered = true
+  }
+
+  failures
+}
+
+// Writes down what the copy's failure means for the files that are waiting. Returns the failures.
+fn Owner.save_blame(self, copy_id: Int) -> List<Text> {
+  blame = @backlog.blame(@has_answered)
+  var failures = List<Text>()
+  for name, strikes in blame.strikes {
+    @mailbox.save_strikes(name, strikes) catch e { failures.push("{e}") }
+  }
+
+  for ticket in blame.failed {
+    @mailbox.save_answer(ticket, Answer { copy_id, state: :given_up }) catch e {
+      failures.push("{e}")
+    }
   }
 
   failures
@@ -287,11 +311,11 @@ fn Owner.take_up(edit self, name: Str) {
   // No request is taken up twice.
   proved require not @known.has(name)
 
-  // It offers just the files that have no answer yet, each once and in order.
+  // It queues just the files that have no answer yet, each once and in order.
   claim if succeeds {
     last Mailbox.read_request(_, asked) returned found
       and asked == name
-      and @offers == old @offers + unanswered(found else [])
+      and @backlog.held.into_list() == (old @backlog).held.into_list() + unanswered(found else [])
       and @known.has(name) == (found is not none)
   }
 
@@ -316,7 +340,7 @@ fn Owner.take_up(edit self, name: Str) {
     Mailbox.read_request failed _ or Mailbox.save_answer failed _
   }
 
-  claim if fails { @offers == old @offers and not @known.has(name) }
+  claim if fails { identical(@backlog, old @backlog) and not @known.has(name) }
   claim every other: Text {
     other == name or @known.has(other) == (old @known).has(other)
   }
@@ -332,13 +356,16 @@ fn Owner.take_up(edit self, name: Str) {
 
   @known.add(name)
   for entry in entries {
-    if entry.answer is none { @offer(entry) }
+    if entry.answer is none { @backlog.add(entry) }
   }
+}
+
+fn Owner.offer_files(edit self) {
+  while @backlog.next(@known) is some(entry) { @offer(entry) }
 }
 
 fn Owner.offer(edit self, entry: Entry) {
   // An offer is one line for the copy, and one ticket for its answer to find.
-  claim @offers == old @offers + [entry]
   claim @unsent == old @unsent + protocol.open_line(entry.path)
   claim any Tabs.offer(_, name, ticket) returned _ {
     name == protocol.name_of(entry.path) and ticket == entry.ticket
@@ -346,7 +373,6 @@ fn Owner.offer(edit self, entry: Entry) {
 
   claim Tabs.offer.calls.size == 1
 
-  @offers = proof_only(@offers + [entry])
   @tabs.offer(protocol.name_of(entry.path), entry.ticket)
   @unsent.extend(protocol.open_line(entry.path))
 }

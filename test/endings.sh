@@ -9,7 +9,7 @@ export HANDOFF_DIR=$top/mailboxes
 # The first copy in a project takes one file and quits as told. The second takes all that's left.
 cat > editor <<'END'
 #!/bin/bash
-if ! mkdir started 2> /dev/null; then head -n "$LATE_FILES" | sed 's/^open/opened/'; exit; fi
+if ! mkdir started 2> /dev/null; then exec sed -u "s/^open/opened/; ${LATE_FILES}q"; fi
 
 # The helper lives until the case is over, but for no more than a minute.
 helper() {
