@@ -1,6 +1,10 @@
 # Notes
 
 ## Open questions about the spec
+- **After a crash, how long may a file that's never answered hold up the rest?** Here it does while
+  its launch waits, and for about five seconds more, since it may yet end the copy. So a withdrawn
+  file that takes longer than that to crash can take later files with it. With no limit, only
+  quitting the copy would free the project.
 - **Should a marker count if it's mine but a stranger named it?** Here it does, as only its owner is
   looked at. A stranger can rename my file in a folder that everyone may write to and that lacks the
   sticky bit, or hard-link it into /tmp where `fs.protected_hardlinks` is off.

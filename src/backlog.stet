@@ -9,12 +9,18 @@ import ./mailbox { Entry, Strikes, Ticket }
 // A file fails when it has been the only unanswered one in this many copies that failed.
 pub const max_strikes = 3
 
+// How long a file that's sent alone still holds up the rest after its launch has gone. It may yet
+// end the copy, but if it's never answered, the user has to have a way to get past it.
+const withdrawn_wait = 5s
+
 pub type Backlog {
   // The files that haven't been sent, with the oldest first.
   pub readonly held: Deque<Entry>,
   // Those that the copy has been sent, and hasn't answered.
   sent: Map<Ticket, Entry>,
   is_careful: Bool = false,
+  // When the files that hold up the rest were found to have no launch.
+  withdrawn_at: MonotonicTime? = none,
 }
 
 pub fn Backlog.new() -> Backlog { Backlog { held: Deque(), sent: Map() } }
@@ -25,9 +31,17 @@ pub fn Backlog.add(edit self, entry: Entry) {
 }
 
 // Returns a file to send now, if there is one. `awaited` has the requests that still have a launch.
-pub fn Backlog.next(edit self, awaited: Set<Text>) -> Entry? {
-  if @is_careful and not @sent.is_empty() { return none }
+pub fn Backlog.next(edit self, awaited: Set<Text>, now: MonotonicTime) -> Entry? {
+  if @is_careful and not @sent.is_empty() {
+    if @sent.any((ticket, _) => awaited.has(ticket.request)) { return none }
 
+    since = @withdrawn_at else now
+    @withdrawn_at = since
+    if now - since < withdrawn_wait { return none }
+    @sent.clear()
+  }
+
+  @withdrawn_at = none
   while @held.pop_front() is some(entry) {
     if awaited.has(entry.ticket.request) {
       @sent[entry.ticket] = entry

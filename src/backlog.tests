@@ -11,7 +11,10 @@ fn backlog_of(entries: [Entry]) -> Backlog {
 // Returns the paths that can be sent now, if every launch is there but the one called "gone".
 fn Backlog.send(edit self) -> List<Text> {
   var paths = List<Text>()
-  while @next(Set.of(["first", "second"])) is some(entry) { paths.push(entry.path) }
+  while @next(Set.of(["first", "second"]), Clock.monotonic()) is some(entry) {
+    paths.push(entry.path)
+  }
+
   paths
 }
 

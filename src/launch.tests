@@ -202,6 +202,34 @@ test "a bad file that's asked for again and again is still just one bad file" {
   })
 }
 
+test "a bad file that's withdrawn as it's tried still doesn't take the next file with it" {
+  with_machine(() => {
+    Editors.set_style(:background)
+    bad = start_command("open --app editor a/bad")
+    wait(each(1500ms, 2s))
+    good = start_command("open --app editor a/x")
+    wait(100ms)
+    bad.signal(:kill)
+
+    expect good.wait_for_exit(1m) == 0
+    wait(10s)
+    expect Editors.opened() == ["3 /here/a/x"] and Editors.running() == 1
+  })
+}
+
+test "after a crash, a file that's never answered holds up the rest until its launch has gone" {
+  with_machine(() => {
+    stuck = start_command("open --app editor a/poison a/unanswered a/y")
+    wait(1s)
+    behind = start_command("open --app editor a/x")
+    expect behind.wait_for_exit(20s) is none
+
+    stuck.signal(:kill)
+    expect behind.wait_for_exit(4900ms) is none and behind.wait_for_exit(3s) == 0
+    expect Editors.opened() == ["5 /here/a/x"]
+  })
+}
+
 test "a launch gives up on copies that keep quitting cleanly without an answer" {
   with_machine(() => {
     expect open("a/ignored").exit_code == 1 and Editors.starts() == 3

@@ -112,6 +112,7 @@ fn edit_files(number: Int) -> u8 {
     name = path.cut_last('/').1 else path
     if name == "poison" { return 3 }
     if name == "ignored" { return 0 }
+    if name == "unanswered" { continue }
 
     // flaky-1-2 crashes the first and second copies after a moment. Any other takes it and quits.
     // fatal-1-2 takes their owners with them, so that nobody notes the failure.

@@ -361,7 +361,8 @@ fn Owner.take_up(edit self, name: Str) {
 }
 
 fn Owner.offer_files(edit self) {
-  while @backlog.next(@known) is some(entry) { @offer(entry) }
+  now = Clock.monotonic()
+  while @backlog.next(@known, now) is some(entry) { @offer(entry) }
 }
 
 fn Owner.offer(edit self, entry: Entry) {
