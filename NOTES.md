@@ -55,6 +55,8 @@
   answered nothing. It's three if none could note a copy's failure, as when the application can't be
   run or the owners are killed. A copy's answer to one of its files ends the row, and so does an
   owner of its own whose copy answered anyone.
+- Once three different files of a launch have each ended three copies, it also gives up if it has
+  started twelve in all. Otherwise it starts as many as it takes, so long as they answer.
 - `handoff own` exits with 3 if the project already has an owner. That neither counts as a failure
   nor ends a row of them.
 - A launch that's killed or times out withdraws its request, but a copy that has been sent the file

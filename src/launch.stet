@@ -25,6 +25,9 @@ const max_failed_starts = 3
 // seven copies.
 const max_copies = 12
 
+// With more bad files than this, a launch stops at `max_copies` even if they aren't in a row.
+const max_bad_files = 2
+
 spec fn were_located(paths: [Text], root: Str) -> Bool {
   every path in paths {
     any projects.Finder.locate(_, _) returned found { found.path == path and found.root == root }
@@ -102,7 +105,7 @@ fn Handover.await_answers(self, began: MonotonicTime) -> Ending {
   claim before Handover.start_owner(_) { last Mailbox.is_vacant returned true }
   claim if succeeds and result is :no_copy(_) { last Mailbox.is_vacant returned true }
 
-  var next = 0, replies = 0, failed_starts = 0
+  var next = 0, replies = 0, starts = 0, failed_starts = 0
   var started: exec.ChildId? = none, pause = first_pause
   while next < @paths.size {
     if @posted.answer(next) is not none {
@@ -110,7 +113,9 @@ fn Handover.await_answers(self, began: MonotonicTime) -> Ending {
     } else if Clock.monotonic() - began >= @options.timeout {
       return :timed_out
     } else if started is some(child) and Exec.has_ended(child) {
-      failed_starts = failures_in_a_row(failed_starts, exec.wait_for_end(child))
+      ending = exec.wait_for_end(child)
+      if ending != :exited(owner.gave_way_code) { starts += 1 }
+      failed_starts = failures_in_a_row(failed_starts, ending)
       started = none
     } else if started is none and @mailbox.is_vacant() {
       // Answers come in any order, and until their owner has gone, so only now can they be counted.
@@ -121,6 +126,8 @@ fn Handover.await_answers(self, began: MonotonicTime) -> Ending {
 
       limit = if @posted.has_met_failure() { max_copies } else { max_failed_starts }
       if failed_starts >= limit { return :no_copy(limit) }
+      if starts >= max_copies and tally.bad_files.size > max_bad_files { return :no_copy(starts) }
+
       started = @start_owner()
       pause = first_pause
     } else {
@@ -132,14 +139,14 @@ fn Handover.await_answers(self, began: MonotonicTime) -> Ending {
 }
 
 // `replies` counts the files that a copy has accepted or refused.
-type Tally { unanswered: Int = 0, replies: Int = 0 }
+type Tally { unanswered: Int = 0, replies: Int = 0, bad_files: Set<Text> = Set() }
 
 fn Handover.tally(self) -> Tally {
   var tally = Tally {}
-  for index in 0..@paths.size {
+  for index, path in @paths {
     match @posted.answer(index)?.state {
       none => tally.unanswered += 1
-      some(:given_up) => {}
+      some(:given_up) => { tally.bad_files.add(path) }
       some(:open | :closed | :lost | :refused(_)) => tally.replies += 1
     }
   }

@@ -249,9 +249,33 @@ test "an application that takes nothing is started three times for a file, and t
   })
 }
 
+test "three bad files are outlasted, and more stop a launch at twelve copies, in any order" {
+  with_machine(() => {
+    Editors.set_style(each(Style.all))
+    (count, is_outlasted) = each((3, true), (4, false), (20, false))
+    form = each("a/badN a/goodN", "a/goodN a/badN", "a/badN")
+    launch = open(List.filled_by(count, at => form.replace("N", "{at}")).join(" ") + " a/last")
+    wait(5s)
+    expect launch.exit_code == 1 and Editors.starts() <= 12
+    if is_outlasted {
+      expect launch.stdout.ends_with("/last\n")
+    } else {
+      expect Editors.starts() == 12
+    }
+  })
+}
+
 test "a copy that answers and exits with 0 counts against no file, however many do" {
   with_machine(() => {
     expect open("a/quit ".repeat(15) + "a/x").exit_code == 0 and Editors.starts() == 16
+  })
+}
+
+test "two bad files don't keep a file from opening, however many copies quit in between" {
+  with_machine(() => {
+    write_file("a/sub/poison", "")
+    launch = open("a/poison a/sub/poison " + "a/quit ".repeat(12) + "a/x")
+    expect launch.stdout.lines().size == 13 and launch.stderr.lines().size == 2
   })
 }
 
