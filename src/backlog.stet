@@ -22,16 +22,47 @@ pub type Backlog {
   // When the files that hold up the rest were found to have no launch.
   withdrawn_at: MonotonicTime? = none,
 }
+  claim @is_careful or every entry in @held { entry.strikes is none }
+  claim @is_careful or every _, entry in @sent { entry.strikes is none }
 
 pub fn Backlog.new() -> Backlog { Backlog { held: Deque(), sent: Map() } }
 
 pub fn Backlog.add(edit self, entry: Entry) {
+  claim @held.into_list() == (old @held).into_list() + [entry]
+
+  // Files are held back only for one that has waited through a failure.
+  claim @is_careful == (old @is_careful or entry.strikes is not none)
+
   if entry.strikes is not none { @is_careful = true }
   @held.push_back(entry)
 }
 
+spec fn still_awaited(entries: [Entry], awaited: Set<Text>) -> [Entry] {
+  entries.filter(entry => awaited.has(entry.ticket.request))
+}
+
 // Returns a file to send now, if there is one. `awaited` has the requests that still have a launch.
 pub fn Backlog.next(edit self, awaited: Set<Text>, now: MonotonicTime) -> Entry? {
+  // Files go in order and once each, and none is dropped while its launch is there.
+  claim still_awaited((old @held).into_list(), awaited)
+    == (if result is some(entry) { [entry] } else { [] })
+      + still_awaited(@held.into_list(), awaited)
+
+  // A file that has waited through a failure never shares a copy with another unanswered one, while
+  // the launch of the one that was sent first is there.
+  claim if result is some(entry) {
+    @sent.get(entry.ticket) == entry and every ticket, earlier in old @sent {
+      not awaited.has(ticket.request) or entry.strikes is none and earlier.strikes is none
+    }
+  }
+
+  claim every ticket, _ in old @sent {
+    if awaited.has(ticket.request) { @sent.has(ticket) }
+  }
+
+  // A file is held back only after a failure, and only for another's answer.
+  claim if result is none and not @held.is_empty() { old @is_careful and not @sent.is_empty() }
+
   if @is_careful and not @sent.is_empty() {
     if @sent.any((ticket, _) => awaited.has(ticket.request)) { return none }
 
@@ -60,11 +91,46 @@ pub fn Backlog.settle(edit self, ticket: Ticket) { @sent.swap_remove(ticket) }
 pub data Blame { strikes: Map<Text, Strikes>, failed: List<Ticket> }
 
 pub fn Backlog.blame(self, has_answered: Bool) -> Blame {
+  // A file fails only if it was the one without an answer, and this is its third strike.
+  claim every ticket in result.failed {
+    @sent.values() is [suspect]
+      and (suspect.strikes else 0) >= 2
+      and any entry in [suspect] + @held.into_list() {
+        entry.ticket == ticket and entry.path == suspect.path
+      }
+  }
+
+  // Once it's tried alone, each failure brings it nearer to that.
+  claim if @sent.values() is [suspect] and suspect.strikes is some(count) {
+    if count >= 2 {
+      result.failed.has(suspect.ticket)
+    } else {
+      result.strikes.get(suspect.ticket.request) is some(saved)
+        and saved.index == suspect.ticket.index
+        and saved.count == count + 1
+    }
+  }
+
+  // The next owner learns of the failure, and a file that wasn't alone gets no strike for it.
+  claim every entry in @sent.values() + @held.into_list() {
+    entry.strikes is not none or result.strikes.has(entry.ticket.request)
+  }
+
+  claim every name, saved in result.strikes {
+    saved.count == 0
+      or @sent.values() is [suspect]
+        and suspect.ticket == Ticket { request: name, index: saved.index }
+  }
+
   sent = @sent.values()
   waiting = sent + @held.into_list()
 
   var strikes = Map<Text, Strikes>(), failed = List<Ticket>()
-  for entry in waiting {
+  for at, entry in waiting {
+    invariant every done in waiting[..at] {
+      done.strikes is not none or strikes.has(done.ticket.request)
+    }
+
     if entry.strikes is none {
       strikes[entry.ticket.request] = Strikes { index: entry.ticket.index, count: 0 }
     }

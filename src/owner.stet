@@ -136,6 +136,9 @@ fn Owner.serve(edit self, take child: exec.Child, signals: sockets.SignalQueue) 
       and after Owner.note(_, _, _) returned _ { Owner.save_answers called }
   }
 
+  // A copy that answered and exited with 0 counts against no file, and any other is looked into.
+  claim (Owner.save_blame called) != (result is :exited(0) and @has_answered)
+
   copy_id = Exec.pid(child)
   var running = children.Children<Int>.new(system.no_limit)
   _ = running.add(app_key, :started(child), stop: exec.StopOptions { read_after: last_output_wait })
@@ -232,6 +235,10 @@ fn Owner.save_answers(edit self) -> List<Text> {
 
 // Writes down what the copy's failure means for the files that are waiting. Returns the failures.
 fn Owner.save_blame(self, copy_id: Int) -> List<Text> {
+  claim before Mailbox.save_answer(_, ticket, answer) {
+    last Backlog.blame returned found and found.failed.has(ticket) and answer.state is :given_up
+  }
+
   blame = @backlog.blame(@has_answered)
   var failures = List<Text>()
   for name, strikes in blame.strikes {
@@ -361,6 +368,11 @@ fn Owner.take_up(edit self, name: Str) {
 }
 
 fn Owner.offer_files(edit self) {
+  // It offers just what the backlog lets through, until that has no more.
+  claim before Owner.offer(_, entry) { last Backlog.next returned some(ready) and ready == entry }
+  claim Owner.offer.calls.size == Backlog.next.calls.size - 1
+  claim last Backlog.next returned none
+
   now = Clock.monotonic()
   while @backlog.next(@known, now) is some(entry) { @offer(entry) }
 }
