@@ -349,6 +349,16 @@ test "launches that race to start a broken application all give up" {
   })
 }
 
+test "launches that race with a bad file each get their own opened once" {
+  with_machine(() => {
+    Editors.set_style(each(Style.in_turn, :reads_ahead))
+    launches = simulate(only: [], () => tasks.map(["a/bad", "a/x", "a/y"], file => open(file)))
+    wait(5s)
+    expect launches.map(launch => launch.exit_code) == [1, 0, 0]
+    expect Editors.opened().size == 2 and Editors.crashes().size <= 4
+  })
+}
+
 test "launches that race with one bad file share its tries" {
   with_machine(() => {
     launches = simulate(only: [], () => tasks.map_index(2, _ => open("a/flaky-1-2-3-4-5-6-7")))
@@ -667,6 +677,16 @@ test "whatever fails, a launch ends, and succeeds only if its file was opened" {
         expect Editors.last_opener(file) == id.to_int()
       }
     }
+  })
+}
+
+test "whatever fails, a bad file is never reported as opened, and doesn't block the next launch" {
+  set_time_limit(120s)
+  with_machine(() => {
+    launch = launch_under_faults(["a/poison a/x"])[0]
+    expect launch.exit_code() != 0 and not launch.stdout().contains("poison")
+    if launch.stdout() != "" { expect Editors.opened().any(line => line.ends_with("/x")) }
+    expect open("a/y").exit_code == 0
   })
 }
 
