@@ -25,10 +25,14 @@ pub type Backlog {
   claim @is_careful or every entry in @held { entry.strikes is none }
   claim @is_careful or every _, entry in @sent { entry.strikes is none }
 
-pub fn Backlog.new() -> Backlog { Backlog { held: Deque(), sent: Map() } }
+pub fn Backlog.new() -> Backlog {
+  claim result.held.is_empty() and not result.is_careful
+
+  Backlog { held: Deque(), sent: Map() }
+}
 
 pub fn Backlog.add(edit self, entry: Entry) {
-  claim @held.into_list() == (old @held).into_list() + [entry]
+  claim @held.into_list() == (old @held).into_list() + [entry] and identical(@sent, old @sent)
 
   // Files are held back only for one that has waited through a failure.
   claim @is_careful == (old @is_careful or entry.strikes is not none)
@@ -62,6 +66,7 @@ pub fn Backlog.next(edit self, awaited: Set<Text>, now: MonotonicTime) -> Entry?
 
   // A file is held back only after a failure, and only for another's answer.
   claim if result is none and not @held.is_empty() { old @is_careful and not @sent.is_empty() }
+  claim old @is_careful or not @is_careful
 
   if @is_careful and not @sent.is_empty() {
     if @sent.any((ticket, _) => awaited.has(ticket.request)) { return none }
@@ -85,7 +90,14 @@ pub fn Backlog.next(edit self, awaited: Set<Text>, now: MonotonicTime) -> Entry?
 }
 
 // Notes that the copy has answered a file.
-pub fn Backlog.settle(edit self, ticket: Ticket) { @sent.swap_remove(ticket) }
+pub fn Backlog.settle(edit self, ticket: Ticket) {
+  claim identical(self, Backlog { ..old self, sent: @sent })
+  claim every other: Ticket {
+    @sent.has(other) == (other != ticket and (old @sent).has(other))
+  }
+
+  @sent.swap_remove(ticket)
+}
 
 // What a copy's failure leaves for the next owner: new strikes by request, and the files that fail.
 pub data Blame { strikes: Map<Text, Strikes>, failed: List<Ticket> }

@@ -84,11 +84,9 @@ pub fn Mailbox.log(self) -> Path { "{@path}/log" }
 pub type OpenLog { file: io.File? }
 
 pub fn Mailbox.open_log(self) -> OpenLog {
-  file: io.File? = @folder.open_to_write("log", create: false) catch io.Error {
-    reason: :missing | :link,
-    ..,
-  } {
-    none
+  file = @folder.open_to_write("log", create: false) catch e {
+    if e.reason is not :missing | :link { fail e }
+    return OpenLog { file: none }
   }
 
   OpenLog { file }
@@ -273,10 +271,6 @@ pub fn Mailbox.save_answer(self, ticket: Ticket, answer: Answer) {
 
 // Replaces a request's strikes. It does nothing if the request has been withdrawn.
 pub fn Mailbox.save_strikes(self, name: Str, strikes: Strikes) {
-  path = "inbox/{name}/strikes"
-  @folder.save(
-    path,
-    json.encode(strikes),
-    durable: false,
-  ) catch io.Error { reason: :missing, .. } {}
+  (path, saved) = ("inbox/{name}/strikes", json.encode(strikes))
+  @folder.save(path, saved, durable: false) catch io.Error { reason: :missing, .. } {}
 }

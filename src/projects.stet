@@ -109,7 +109,7 @@ fn may_mark(user: Int, folder: Str) -> Bool {
   claim if succeeds {
     if last file_details.metadata returned some(found) {
       is_stranger = user != found.user and not (Process.user returned user)
-      result != (is_stranger and (found.mode & everyone_may_write) != 0)
+      result != (is_stranger and (found.mode & 0o002) != 0)
     } else {
       not result
     }
