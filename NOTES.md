@@ -1,13 +1,11 @@
 # Notes
 
 ## Open questions about the spec
-- **After a crash, how long may a file that's never answered hold up the rest?** Here it does while
-  its launch waits, and for about five seconds more, since it may yet end the copy. So a withdrawn
-  file that takes longer than that to crash can take later files with it. With no limit, only
-  quitting the copy would free the project.
-- **Should a marker count if it's mine but a stranger named it?** Here it does, as only its owner is
-  looked at. A stranger can rename my file in a folder that everyone may write to and that lacks the
-  sticky bit, or hard-link it into /tmp where `fs.protected_hardlinks` is off.
+- **Which request does an older application's `refused` answer, if it repeats a place?** The ticket
+  covers only `opened` and `closed`. Here it's the oldest unanswered one with that path and place,
+  and the reason is what follows the place. If there's none, it's a refusal like any other.
+- **Should a launch say so when an owner from the last release drops its place?** Here it can't
+  tell, so its `opened` and `closed` lines end with the place that it asked for.
 
 ## Rules that must always hold
 1. My file goes to the copy for the nearest project that encloses it, and a relative path means
@@ -21,12 +19,18 @@
 6. No file's name can pose as a second request.
 7. Nobody else can make a folder like /tmp into my project.
 8. However much a copy prints, its answers still reach me, and its owner stays small.
-9. One file that crashes the application never keeps my other files from opening.
+9. One file that crashes the application never keeps my other files from opening. It's one file,
+   however many places in it are waiting.
+10. Whichever copy takes my request gets the place that I gave with it, and never another request's.
+    Only an owner from an earlier release may drop it, and the file still reaches that one.
+11. A file that exists opens under its own name, and no file's name can pose as a place to the
+    application.
 
 ## Other rules that a user would notice
 - The owner is a background process, so the first launch's `--wait` returns when its file is closed.
 - An inner project gets a copy of its own, even while an outer one is running.
 - Only the markers in README.md make a root, and files outside every project share a copy in `/`.
+- A marker is judged only by its owner, whoever gave it its name.
 - The application reads and writes the lines in README.md, and a file counts as accepted only once
   it says so.
 - If an owner is killed, its copy gets SIGHUP and the end of its input, so that it can save work.
@@ -39,6 +43,18 @@
 - A launch keeps three or four files open for each project. Those beyond its hard limit fail.
 - `root` prints the path's own bytes, with no escapes.
 - A file that fails doesn't stop the others in its launch.
+- With `--goto`, the first of these that fits decides what an argument is: a name that exists,
+  `+LINE[:COLUMN]` for the next argument, `FILE:LINE[:COLUMN][:TEXT]` with the longest FILE that
+  exists, or a plain name. README.md has the details.
+- Options are read before places, so in `+3 --wait a.c` the place is a.c's.
+- FILE is never empty, so `:12` is a plain name.
+- With `--goto`, a name that's too long for the system, or leads through a loop of links, doesn't
+  exist. If anything else hides whether a name exists, as a folder that can't be searched does, its
+  argument fails.
+- A failure shows an argument's first 1,000 bytes. Once a file has been handed over, a failure names
+  its real path, and any place as `:LINE:COLUMN`.
+- An `opened` that repeats a place fails the oldest unanswered request with that path and place. A
+  `closed` that does closes nothing.
 - A launch prints a project's `opened` lines together, and then its `closed` lines, each in the
   order of the arguments. Projects come in any order. If it can't print, it stops waiting for that
   project, and exits with 1.
@@ -49,8 +65,10 @@
   a disk that no other machine uses.
 - A copy has failed unless it answered something and exited with 0. If it had answered something,
   its failure can't be the first of a file's three.
-- When a file fails for ending three copies, so does every request for it that's waiting. A later
-  request starts afresh.
+- When a file fails for ending three copies, so does every request for it that's waiting, at any
+  place. A later request starts afresh.
+- After a crash, a file that's never answered holds up the rest while its launch waits, and for five
+  seconds more. A withdrawn file that takes longer than that to crash can take later files with it.
 - A launch gives up on a project when twelve owners in a row that it started have failed or have
   answered nothing. It's three if none could note a copy's failure, as when the application can't be
   run or the owners are killed. A copy's answer to one of its files ends the row, and so does an
