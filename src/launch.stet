@@ -7,6 +7,7 @@ import tasks
 import ./backlog
 import ./mailbox { Answer, Mailbox, Posted }
 import ./owner
+import ./places { Target }
 import ./projects
 import ./protocol
 
@@ -28,9 +29,11 @@ const max_copies = 12
 // With more bad files than this, a launch stops at `max_copies` even if they aren't in a row.
 const max_bad_files = 2
 
-spec fn were_located(paths: [Text], root: Str) -> Bool {
-  every path in paths {
-    any projects.Finder.locate(_, _) returned found { found.path == path and found.root == root }
+spec fn were_located(targets: [Target], root: Str) -> Bool {
+  every target in targets {
+    any projects.Finder.locate(_, _) returned found {
+      found.path == target.path and found.root == root
+    }
   }
 }
 
@@ -38,11 +41,11 @@ spec fn were_located(paths: [Text], root: Str) -> Bool {
 // stop the others.
 pub fn open_files(options: Options, files: [Path]) -> Bool {
   // A file is only ever handed to the project that was found for it.
-  claim before hand_over(_, root, paths) { were_located(paths, root) }
+  claim before hand_over(_, root, targets) { were_located(targets, root) }
 
-  var finder = projects.Finder.new(), by_root = Map<Text, List<Text>>(), is_ok = true
+  var finder = projects.Finder.new(), by_root = Map<Text, List<Target>>(), is_ok = true
   for file in files {
-    invariant every root, paths in by_root { were_located(paths, root) }
+    invariant every root, targets in by_root { were_located(targets, root) }
 
     location = finder.locate(file) catch e {
       Log.line("handoff: {e}")
@@ -50,7 +53,7 @@ pub fn open_files(options: Options, files: [Path]) -> Bool {
       continue
     }
 
-    by_root.get_or_insert(location.root, []).push(location.path)
+    by_root.get_or_insert(location.root, []).push(Target { path: location.path })
   }
 
   // Each project has a task, so that a slow copy holds up only its own files.
@@ -65,29 +68,35 @@ pub fn open_files(options: Options, files: [Path]) -> Bool {
 }
 
 // A request to one project.
-type Handover { options: Options, root: Text, paths: List<Text>, mailbox: Mailbox, posted: Posted }
+type Handover {
+  options: Options,
+  root: Text,
+  targets: List<Target>,
+  mailbox: Mailbox,
+  posted: Posted,
+}
 
 // Why a launch stopped waiting for answers.
 type Ending = answered | no_copy(tries: Int) | timed_out
 
-fn hand_over(options: Options, root: Str, paths: [Text]) -> Bool {
+fn hand_over(options: Options, root: Str, targets: [Target]) -> Bool {
   // It leaves one request, for all these files, in this project's mailbox.
   claim before Mailbox.open(_, app, project) { app == options.app and project == root }
-  claim before Mailbox.post(_, posted_paths, _) { posted_paths == paths }
+  claim before Mailbox.post(_, asked, _) { asked == targets }
   claim Mailbox.post.calls.size <= 1
 
   // With --wait, it succeeds only if each of its files was closed.
   claim if succeeds and result and options.waits_for_close {
-    every index in 0..paths.size { Handover.report_close(index: index) returned true }
+    every index in 0..targets.size { Handover.report_close(index: index) returned true }
   }
 
   mailbox = Mailbox.open(options.home, options.app, root)
   began = Clock.monotonic()
-  posted = mailbox.post(paths, options.timeout)
-  handover = Handover { options, root, paths, mailbox, posted }
+  posted = mailbox.post(targets, options.timeout)
+  handover = Handover { options, root, targets, mailbox, posted }
 
   taken = handover.report_answers(handover.await_answers(began))
-  var is_ok = taken.size == paths.size
+  var is_ok = taken.size == targets.size
   if options.waits_for_close {
     for index in taken {
       if not handover.report_close(index) { is_ok = false }
@@ -107,7 +116,7 @@ fn Handover.await_answers(self, began: MonotonicTime) -> Ending {
 
   var next = 0, replies = 0, starts = 0, failed_starts = 0
   var started: exec.ChildId? = none, pause = first_pause
-  while next < @paths.size {
+  while next < @targets.size {
     if @posted.answer(next) is not none {
       next += 1
     } else if Clock.monotonic() - began >= @options.timeout {
@@ -143,10 +152,10 @@ type Tally { unanswered: Int = 0, replies: Int = 0, bad_files: Set<Text> = Set()
 
 fn Handover.tally(self) -> Tally {
   var tally = Tally {}
-  for index, path in @paths {
+  for index, target in @targets {
     match @posted.answer(index)?.state {
       none => tally.unanswered += 1
-      some(:given_up) => { tally.bad_files.add(path) }
+      some(:given_up) => { tally.bad_files.add(target.path) }
       some(:open | :closed | :lost | :refused(_)) => tally.replies += 1
     }
   }
@@ -204,11 +213,12 @@ fn Handover.report_answers(self, ending: Ending) -> List<Int> {
 
   // Each is listed once, so a list that's as long as the request has them all.
   claim if succeeds {
-    every at, index in result { at <= index < @paths.size - (result.size - 1 - at) }
+    every at, index in result { at <= index < @targets.size - (result.size - 1 - at) }
   }
 
   var lines = List<u8>(), taken = List<Int>()
-  for index, path in @paths {
+  for index, target in @targets {
+    path = target.path
     answer = @posted.answer(index) else {
       Log.line("handoff: {path}: {@why_not_taken(ending)}")
       continue
@@ -249,7 +259,7 @@ fn Handover.report_close(self, index: Int) -> Bool {
     last Posted.answer(_, _) returned some(answer) and result == (answer.state is :closed)
   }
 
-  (answer, path) = (@await_close(index), @paths[index])
+  (answer, path) = (@await_close(index), @targets[index].path)
   if answer.state is not :closed {
     Log.line("handoff: {path}: copy {answer.copy_id} ended without closing it")
     return false

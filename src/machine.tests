@@ -6,6 +6,7 @@ import unix { Process, ProcessControl }
 import server/scenarios { main_host }
 import ./mailbox { Mailbox, Posted }
 import ./main
+import ./places { Target }
 
 // What the editors have done. A copy is known here by the order in which it started.
 pub shared port Editors = Journal {
@@ -176,8 +177,8 @@ pub fn lock_a() -> io.Lock {
 
 // Plays a launch, which stays for as long as the result is kept.
 pub fn post(names: [Str]) -> Posted {
-  paths: List<Text> = names.map(name => "/here/a/{name}")
-  main_host().run_function(() => mailbox_of_a().post(paths) catch e { panic("{e}") })
+  targets = names.map(name => Target { path: "/here/a/{name}" })
+  main_host().run_function(() => mailbox_of_a().post(targets) catch e { panic("{e}") })
 }
 
 // Runs a scene, in which the owner and the editor are processes of their own.

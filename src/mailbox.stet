@@ -5,6 +5,7 @@
 //     drafts/NAME/         a request that's still being written
 //     inbox/NAME/          a request, locked by its launch for as long as that's waiting
 //     inbox/NAME/request   the paths to open
+//     inbox/NAME/places    the lines and columns, if any path has them
 //     inbox/NAME/0, 1, …   the latest answer for each path
 //     inbox/NAME/strikes   there once a copy has failed while the request was waiting
 //
@@ -16,6 +17,7 @@ import io
 import json { Json }
 import sha256
 import system
+import ./places { Place, Target }
 
 // A log that passes the first size is cut to the second.
 const max_log_bytes = 1 << 20
@@ -32,6 +34,11 @@ pub Answer is Json { is_saved = true }
 data Request { paths: List<Text> }
 Request is Json { is_saved = true }
 
+// These have a file of their own, since an owner from before there were places may be running, and
+// it can't read a Request that has a new field.
+data Places { by_index: Map<Int, Place> }
+Places is Json { is_saved = true }
+
 // How many failed copies are blamed on one of a request's files. Its later ones haven't been tried
 // alone yet, and so have none.
 pub data Strikes { index: Int, count: u8 }
@@ -41,7 +48,13 @@ pub Strikes is Json { is_saved = true }
 pub data Ticket { request: Text, index: Int }
 
 // `strikes` is none unless the request has waited through a copy's failure.
-pub data Entry { ticket: Ticket, path: Text, answer: Answer?, strikes: u8? = none }
+pub data Entry {
+  ticket: Ticket,
+  path: Text,
+  place: Place? = none,
+  answer: Answer?,
+  strikes: u8? = none,
+}
 
 // Everything goes through the open folder. If someone removes it and a launch makes another, the
 // old owner then can't take requests that are meant for the new one.
@@ -115,17 +128,31 @@ pub type Posted { name: Text, folder: io.Folder, lock: io.Lock }
 
 // Leaves a request in the inbox, where it appears complete and already locked. Fails if an
 // owner is sweeping the drafts for all of `wait`.
-pub fn Mailbox.post(self, paths: [Text], wait: Duration = forever) -> Posted {
+pub fn Mailbox.post(self, targets: [Target], wait: Duration = forever) -> Posted {
   // Names sort by time, so that an owner takes the oldest request first.
   name = "{Clock.now().micros()}-{codec.hex(Random.bytes(8))}"
+  (paths, by_index) = (targets.map(target => target.path), places_by_index(targets))
 
   _drafting = @folder.subfolder("drafts").lock(wait, shared: true)  // Keeps `sweep_drafts` away.
   @folder.make_folders("drafts/{name}", durable: false)
   draft = @folder.subfolder("drafts/{name}")
   lock = draft.lock()
   draft.save("request", json.encode(Request { paths }), durable: false)
+  if not by_index.is_empty() {
+    draft.save("places", json.encode(Places { by_index }), durable: false)
+  }
+
   @folder.rename("drafts/{name}", "inbox/{name}", durable: false)
   Posted { name, folder: @folder.subfolder("inbox/{name}"), lock }
+}
+
+fn places_by_index(targets: [Target]) -> Map<Int, Place> {
+  var by_index = Map<Int, Place>()
+  for index, target in targets {
+    if target.place is some(place) { by_index[index] = place }
+  }
+
+  by_index
 }
 
 // Returns the latest answer for one file. Fails if someone has removed the request.
@@ -145,6 +172,11 @@ pub fn Posted.has_met_failure(self) -> Bool { @folder.exists("strikes") }
 fn read_strikes(request: io.Folder) -> Strikes? {
   saved = request.read("strikes") catch io.Error { reason: :missing, .. } { return none }
   json.decode_saved<Strikes>(saved)
+}
+
+fn read_places(request: io.Folder) -> Map<Int, Place> {
+  saved = request.read("places") catch io.Error { reason: :missing, .. } { return Map() }
+  json.decode_saved<Places>(saved).by_index
 }
 
 fn read_answer(request: io.Folder, index: Int) -> Answer? {
@@ -247,11 +279,13 @@ fn Mailbox.read_entries(self, name: Str) -> List<Entry> {
 
   folder = @folder.subfolder("inbox/{name}")
   struck = read_strikes(folder)
+  by_index = read_places(folder)
   var entries = List<Entry>()
   for index, path in json.decode_saved<Request>(folder.read("request")).paths {
     ticket = Ticket { request: name, index }
     strikes: u8? = struck.map(file => if file.index == index { file.count } else { 0 })
-    entries.push(Entry { ticket, path, answer: read_answer(folder, index), strikes })
+    place = by_index.get(index)
+    entries.push(Entry { ticket, path, place, answer: read_answer(folder, index), strikes })
   }
 
   entries

@@ -7,6 +7,8 @@ with Fs, Disk, FileInfo, FileControl = FakeDisk.new(), Random = FakeRandom.new()
 
 fn project() -> Mailbox { Mailbox.open("/run/handoff", "/bin/editor", "/project") }
 
+fn plain(paths: [Str]) -> List<Target> { paths.map(path => Target { path }) }
+
 const accepted = Answer { copy_id: 7, state: :open }
 
 test "each application and project has a lock of its own" {
@@ -21,7 +23,7 @@ test "each application and project has a lock of its own" {
 }
 
 test "an answer reaches the launch, and any later owner" {
-  posted = project().post(["/project/a", "/project/b"])
+  posted = project().post(plain(["/project/a", "/project/b"]))
   expect project().request_names() == [posted.name]
   ticket = Ticket { request: posted.name, index: 1 }
   project().save_answer(ticket, accepted)
@@ -42,13 +44,13 @@ test "the oldest request is listed first" {
 }
 
 test "a request whose launch has gone is removed unread" {
-  name = copy project().post(["/project/a"]).name
+  name = copy project().post(plain(["/project/a"])).name
   expect project().read_request(name) is none
   expect project().request_names() == []
 }
 
 test "a late answer doesn't bring back a request that was withdrawn" {
-  posted = project().post(["/project/a"])
+  posted = project().post(plain(["/project/a"]))
   ticket = Ticket { request: posted.name, index: 0 }
   project().withdraw(posted)
   project().save_answer(ticket, accepted)
@@ -63,9 +65,9 @@ test "a draft that was left behind is swept" {
 
 test "if the folder is removed, its launch is told and its owner sees no new requests" {
   first = project()
-  posted = first.post(["/project/a"])
+  posted = first.post(plain(["/project/a"]))
   io.remove_tree("/run/handoff")
-  _later = project().post(["/project/b"])
+  _later = project().post(plain(["/project/b"]))
 
   expect posted.answer(0) fails io.Error { reason: :missing, .. }
   expect first.request_names() == []
@@ -106,7 +108,7 @@ test "a request and its answers are read as they were written" {
 }
 
 test "strikes are read as they were written, and belong to one file" {
-  posted = project().post(["/project/a", "/project/b"])
+  posted = project().post(plain(["/project/a", "/project/b"]))
   expect not posted.has_met_failure()
   expect project().read_entries(posted.name).map(entry => entry.strikes) == [none, none]
 
@@ -114,4 +116,27 @@ test "strikes are read as they were written, and belong to one file" {
   posted.folder.save("0", `{"copy_id":7,"state":"given_up"}`)
   expect posted.has_met_failure() and posted.answer(0)?.state == :given_up
   expect project().read_entries(posted.name).map(entry => entry.strikes) == [0, 2]
+}
+
+test "each file of each request is read with its own place" (first: [Target], second: [Target]) {
+  (one, other) = (project().post(first), project().post(second))
+  expect targets_of(one) == first and targets_of(other) == second
+}
+
+fn targets_of(posted: Posted) -> List<Target> {
+  project().read_entries(posted.name).map(entry => Target { path: entry.path, place: entry.place })
+}
+
+test "places leave a request as the last release reads it, and have no file unless there are any" {
+  placed = Target { path: "/project/b", place: Place { line: 12, column: 3 } }
+  posted = project().post([Target { path: "/project/a" }, placed])
+  expect posted.folder.read_text("request") == `{"paths":["/project/a","/project/b"]}`
+  expect posted.folder.read_text("places") == `{"by_index":[[1,{"line":12,"column":3}]]}`
+  expect project().post(plain(["/project/a"])).folder.list_names() == ["request"]
+}
+
+test "places that can't be read aren't taken for none" {
+  posted = project().post(plain(["/project/a"]))
+  posted.folder.save("places", each("?", `{"by_index":[[0,{"line":0,"column":3}]]}`))
+  expect project().read_request(posted.name) fails json.Error { .. }
 }

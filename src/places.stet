@@ -1,0 +1,8 @@
+// A line and a column in a file.
+
+pub type Position = Int where 1 <= it <= 2_147_483_647
+
+pub data Place { line: Position, column: Position }
+
+// What one request asks for. `path` is a real path.
+pub data Target { path: Text, place: Place? = none }
