@@ -1,12 +1,18 @@
 #!/bin/bash
 # A stand-in for an editor. It keeps each file open for two seconds, and quits after ten idle ones.
 while IFS= read -r -t 10 line; do
-  name=${line#open }
+  request=${line#open }
+  name=${request%%$'\t'*}
+  read -r row column <<< "${request#"$name"}"
   printf -v path %b "$name"
 
   if [ ! -r "$path" ]; then
     printf 'refused %s\t%s\n' "$name" "it can't be read"
     continue
+  fi
+
+  if [ -n "$row" ]; then
+    printf 'showing %s at line %s, column %s\n' "$name" "$row" "$column" >&2
   fi
 
   printf 'opened %s\n' "$name"

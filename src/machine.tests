@@ -81,13 +81,14 @@ fn edit_in_style(number: Int, style: Style) -> u8 {
   _ = tasks.sleep(200ms)
   var killer: Text? = none, patience: Duration = forever
   while tasks.limit_waits(patience, () => Stdin.read(1 << 16)) is :ok(bytes) {
-    var paths: List<Text> = bytes.utf8_lossy().lines().map(line => line.trim_prefix("open "))
-    if style is :backward { paths.reverse() }
-    if style is :reads_ahead { paths.sort_by(path => not path.contains("/bad")) }
+    var requests: List<Text> = bytes.utf8_lossy().lines().map(line => line.trim_prefix("open "))
+    if style is :backward { requests.reverse() }
+    if style is :reads_ahead { requests.sort_by(request => not request.contains("/bad")) }
 
-    for path in paths {
+    for request in requests {
+      path = request.cut('\t').0
       if not path.contains("/bad") {
-        Editors.open(number, Process.pid(), path)
+        Editors.open(number, Process.pid(), request)
         io.write_stdout("opened {path}\n")
       } else if style is :background {
         if killer is none { killer = path }
@@ -109,7 +110,8 @@ fn edit_files(number: Int) -> u8 {
 
   var input = io.stdin()
   while input.read_line() is some(line) {
-    path = line.utf8_lossy().trim_prefix("open ")
+    request = line.utf8_lossy().trim_prefix("open ")
+    path = request.cut('\t').0
     name = path.cut_last('/').1 else path
     if name == "poison" { return 3 }
     if name == "ignored" { return 0 }
@@ -148,7 +150,7 @@ fn edit_files(number: Int) -> u8 {
       continue
     }
 
-    Editors.open(number, Process.pid(), path)
+    Editors.open(number, Process.pid(), request)
     io.write_stdout("opened {path}\n")
     if name is "brief" | "quit" | "crash" { _ = tasks.sleep(10s) }
     if name == "brief" { io.write_stdout("closed {path}\n") }
@@ -177,7 +179,10 @@ pub fn lock_a() -> io.Lock {
 
 // Plays a launch, which stays for as long as the result is kept.
 pub fn post(names: [Str]) -> Posted {
-  targets = names.map(name => Target { path: "/here/a/{name}" })
+  post_targets(names.map(name => Target { path: "/here/a/{name}" }))
+}
+
+pub fn post_targets(targets: [Target]) -> Posted {
   main_host().run_function(() => mailbox_of_a().post(targets) catch e { panic("{e}") })
 }
 

@@ -379,7 +379,7 @@ fn Owner.offer_files(edit self) {
 
 fn Owner.offer(edit self, entry: Entry) {
   // An offer is one line for the copy, and one ticket for its answer to find.
-  claim @unsent == old @unsent + protocol.open_line(entry.path)
+  claim @unsent == old @unsent + protocol.open_line(entry.path, entry.place)
   claim any Tabs.offer(_, name, ticket) returned _ {
     name == protocol.name_of(entry.path) and ticket == entry.ticket
   }
@@ -387,5 +387,5 @@ fn Owner.offer(edit self, entry: Entry) {
   claim Tabs.offer.calls.size == 1
 
   @tabs.offer(protocol.name_of(entry.path), entry.ticket)
-  @unsent.extend(protocol.open_line(entry.path))
+  @unsent.extend(protocol.open_line(entry.path, entry.place))
 }

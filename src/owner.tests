@@ -5,8 +5,9 @@ import server/scenarios {
   CommandResult, main_host, read_file, read_file_bytes, run_command, set_disk_fault, start_command,
   wait, write_file,
 }
-import ./machine { Editors, Journal, lock_a, mailbox_of_a, post, with_machine }
+import ./machine { Editors, Journal, lock_a, mailbox_of_a, post, post_targets, with_machine }
 import ./mailbox { Posted, State }
+import ./places { Place, Position, Target }
 
 with scenarios, Editors = Journal.new()
 
@@ -339,5 +340,23 @@ test "a launch that tidies up while the next owner reads doesn't get its file op
 
     if operation == 60 { expect tidied is none }  // So no step was left out.
     expect Editors.starts() == 1
+  })
+}
+
+fn at(name: Str, line: Position, column: Position) -> Target {
+  Target { path: "/here/a/{name}", place: Place { line, column } }
+}
+
+test "each request is sent with its own place, which it keeps if it passes to a successor" {
+  with_machine(() => {
+    ending = each("quit", "crash")
+    plain = Target { path: "/here/a/x" }
+    _posted = post_targets([at("x", 1, 2), at(ending, 3, 4), plain, at("x", 5, 6)])
+    expect run_command(own_a).exit_code == 0
+
+    _ = start_command(own_a)
+    wait(1s)
+    expect Editors.opened()
+      == ["1 /here/a/x\t1\t2", "1 /here/a/{ending}\t3\t4", "2 /here/a/x", "2 /here/a/x\t5\t6"]
   })
 }

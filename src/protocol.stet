@@ -1,5 +1,6 @@
 // The lines that an owner and its application exchange. README.md describes them.
 import system
+import ./places { Place }
 
 // What an application says. Each `name` is a path as `open_line` wrote it.
 pub type Message = opened(name: Text) | closed(name: Text) | refused(name: Text, reason: Text)
@@ -67,18 +68,28 @@ pub fn field(path: Str) -> List<u8> { escape(system.raw_name_bytes(path)) }
 // Returns the name by which the application's messages refer to `path`.
 pub fn name_of(path: Str) -> Text { system.decode_file_name(field(path)) }
 
+// Returns what follows the path in a line about a request.
+pub fn place_fields(place: Place?) -> Text {
+  Place { line, column } = place else return ""
+  "\t{line}\t{column}"
+}
+
 // Returns the line that asks the application to open `path`.
-pub fn open_line(path: Str) -> List<u8> {
+pub fn open_line(path: Str, place: Place? = none) -> List<u8> {
   // Whatever a file is called, its request is exactly one line.
   claim result.size > 0 and result[result.size - 1] == '\n'
-  claim every at in 0..result.size - 1 { not is_control(result[at]) }
+  claim every at in 0..result.size - 1 {
+    not is_control(result[at]) or result[at] == '\t' and at >= 5 + field(path).size
+  }
 
-  // That line asks for this file.
+  // That line asks for this file, and then has this place and nothing more.
   claim result.starts_with("open ")
-    and read_back(result[5..result.size - 1]) == system.raw_name_bytes(path)
+    and read_back(result[5..5 + field(path).size]) == system.raw_name_bytes(path)
+  claim result[5 + field(path).size..result.size - 1] == place_fields(place).bytes
 
   var line: List<u8> = ['o', 'p', 'e', 'n', ' ']
   line.extend(field(path))
+  line.extend(place_fields(place))
   line.push('\n')
   line
 }

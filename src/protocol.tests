@@ -1,6 +1,8 @@
 expect open_line("/a b/é.c") == "open /a b/é.c\n".bytes
 expect open_line("/a\nopen /b\\") == "open /a\\0012open /b\\0134\n".bytes
 expect open_line(system.decode_file_name([0xff])) == concat(["open ", [0xff], "\n"])
+expect open_line("/a", Place { line: 12, column: 3 }) == "open /a\t12\t3\n".bytes
+expect open_line("/a\t12\t3") == "open /a\\001112\\00113\n".bytes
 
 expect parse("opened /a b ") == :opened("/a b ")
 expect parse("closed /a") == :closed("/a")
