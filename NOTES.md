@@ -3,7 +3,7 @@
 ## Open questions about the spec
 - **Which request does an older application's `refused` answer, if it repeats a place?** The ticket
   covers only `opened` and `closed`. Here it's the oldest unanswered one with that path and place,
-  and the reason is what follows the place. If there's none, it's a refusal like any other.
+  or else with that path. The reason is shown whole, with the place, as it may be a real one.
 - **Should a launch say so when an owner from the last release drops its place?** Here it can't
   tell, so its `opened` and `closed` lines end with the place that it asked for.
 

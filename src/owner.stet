@@ -187,7 +187,7 @@ fn Owner.hear(edit self, line: [u8], copy_id: Int) {
   claim after Tabs.hear(_, _) returned news { Owner.note(updates: news, copy_id: copy_id) called }
 
   if protocol.parse(line) is some(message) {
-    @note(@tabs.hear(message), copy_id)
+    @note(@tabs.hear(@tabs.interpret(message)), copy_id)
   } else {
     Log.line("copy {copy_id} printed {line.utf8_lossy()}")
   }
@@ -380,12 +380,12 @@ fn Owner.offer_files(edit self) {
 fn Owner.offer(edit self, entry: Entry) {
   // An offer is one line for the copy, and one ticket for its answer to find.
   claim @unsent == old @unsent + protocol.open_line(entry.path, entry.place)
-  claim any Tabs.offer(_, name, ticket) returned _ {
-    name == protocol.name_of(entry.path) and ticket == entry.ticket
+  claim any Tabs.offer(_, name, ticket, place) returned _ {
+    name == protocol.name_of(entry.path) and ticket == entry.ticket and place == entry.place
   }
 
   claim Tabs.offer.calls.size == 1
 
-  @tabs.offer(protocol.name_of(entry.path), entry.ticket)
+  @tabs.offer(protocol.name_of(entry.path), entry.ticket, entry.place)
   @unsent.extend(protocol.open_line(entry.path, entry.place))
 }

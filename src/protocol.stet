@@ -3,7 +3,12 @@ import system
 import ./places { Place }
 
 // What an application says. Each `name` is a path as `open_line` wrote it.
-pub type Message = opened(name: Text) | closed(name: Text) | refused(name: Text, reason: Text)
+pub type Message =
+  | opened(name: Text)
+  | closed(name: Text)
+  | refused(name: Text, reason: Text)
+  // An older application's answer, which has taken the place for a part of the name.
+  | misread(name: Text, place: Place, reason: Text)
 
 spec fn is_control(byte: u8) -> Bool { byte < 32 or byte == 127 }
 
@@ -99,7 +104,13 @@ pub fn parse(line: [u8]) -> Message? {
   text = system.decode_file_name(line)
   (verb, some(rest)) = text.cut(' ') else return none
   match verb {
-    "opened" => :opened(rest)
+    "opened" => if rest.cut('\t') is (name, some(fields))
+        and split_place(fields) is some((place, none)) {
+      :misread(name, place, "the application doesn't understand places")
+    } else {
+      :opened(rest)
+    }
+    // If this repeats a place it closes nothing, since no file's name has a tab in it here.
     "closed" => :closed(rest)
     "refused" => {
       (name, reason) = rest.cut('\t')
@@ -107,4 +118,11 @@ pub fn parse(line: [u8]) -> Message? {
     }
     else => none
   }
+}
+
+// Reads a place from the first two of these fields, and returns it with any others.
+pub fn split_place(fields: Str) -> (Place, Str?)? {
+  (line, some(after_line)) = fields.cut('\t') else return none
+  (column, rest) = after_line.cut('\t')
+  (Place { line: try places.position(line), column: try places.position(column) }, rest)
 }

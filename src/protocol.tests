@@ -8,6 +8,7 @@ expect parse("opened /a b ") == :opened("/a b ")
 expect parse("closed /a") == :closed("/a")
 expect parse("refused /a b\ttoo large") == :refused("/a b", "too large")
 expect parse("refused /a") == :refused("/a", "no reason was given")
+expect parse("opened /a\t12\t3") is some(:misread("/a", Place { line: 12, column: 3 }, _))
 expect parse("opened") is none
 expect parse("starting up") is none
 

@@ -1,12 +1,15 @@
 // Which requests one copy of the application has been offered, and which it has accepted.
 import ./mailbox { State, Ticket }
+import ./places { Place }
 import ./protocol { Message }
 
 // News for the launch that holds a ticket.
 pub data Update { ticket: Ticket, state: State }
 
+type Offer { ticket: Ticket, place: Place? }
+
 // Several launches may ask for one file, so each name has a list of tickets, with the oldest first.
-pub type Tabs { offered: Map<Text, List<Ticket>>, accepted: Map<Text, List<Ticket>> }
+pub type Tabs { offered: Map<Text, List<Offer>>, accepted: Map<Text, List<Ticket>> }
 
 pub fn Tabs.new() -> Tabs {
   claim result.offered.is_empty() and result.accepted.is_empty()
@@ -18,34 +21,49 @@ spec fn tickets_of(by_name: Map<Text, List<Ticket>>, name: Str) -> [Ticket] {
   if by_name.get(name) is some(tickets) { tickets } else { [] }
 }
 
+spec fn offers_of(by_name: Map<Text, List<Offer>>, name: Str) -> [Offer] {
+  if by_name.get(name) is some(offers) { offers } else { [] }
+}
+
 spec fn subject_of(message: Message) -> Text {
   match message {
-    :opened(name) | :closed(name) | :refused(name, _) => name
+    :opened(name) | :closed(name) | :refused(name, _) | :misread(name, _, _) => name
   }
 }
 
 // Notes that the application has been asked to open `name`.
-pub fn Tabs.offer(edit self, name: Str, ticket: Ticket) {
-  claim tickets_of(@offered, name) == tickets_of(old @offered, name) + [ticket]
+pub fn Tabs.offer(edit self, name: Str, ticket: Ticket, place: Place? = none) {
+  claim offers_of(@offered, name) == offers_of(old @offered, name) + [Offer { ticket, place }]
   claim every other: Text {
-    if other != name {
-      tickets_of(@offered, other) == tickets_of(old @offered, other)
-    }
+    if other != name { offers_of(@offered, other) == offers_of(old @offered, other) }
   }
 
   claim identical(@accepted, old @accepted)
 
-  @offered.get_or_insert(name, []).push(ticket)
+  @offered.get_or_insert(name, []).push(Offer { ticket, place })
+}
+
+// An older application's refusal has the place where the reason belongs. Only the offers can tell
+// that from a reason that happens to begin with two numbers.
+pub fn Tabs.interpret(self, message: Message) -> Message {
+  if message is :refused(name, reason)
+      and protocol.split_place(reason) is some((place, _))
+      and @offered.get(name) is some(offers)
+      and offers.any(offer => offer.place == place) {
+    return :misread(name, place, reason)
+  }
+
+  message
 }
 
 // Returns what a message means for the launches. One about a file that nobody awaits means nothing.
 pub fn Tabs.hear(edit self, message: Message) -> List<Update> {
   // `opened` accepts the oldest offer of that file, and nothing else.
   claim if message is :opened(name) {
-    if tickets_of(old @offered, name).first() is some(ticket) {
+    if offers_of(old @offered, name).first() is some(Offer { ticket, .. }) {
       result == [Update { ticket, state: :open }]
         and tickets_of(@accepted, name) == tickets_of(old @accepted, name) + [ticket]
-        and tickets_of(@offered, name) == tickets_of(old @offered, name)[1..]
+        and offers_of(@offered, name) == offers_of(old @offered, name)[1..]
     } else {
       result.is_empty() and identical(self, old self)
     }
@@ -53,9 +71,9 @@ pub fn Tabs.hear(edit self, message: Message) -> List<Update> {
 
   // `refused` answers the oldest offer too, which is then no longer on offer.
   claim if message is :refused(name, reason) {
-    if tickets_of(old @offered, name).first() is some(ticket) {
+    if offers_of(old @offered, name).first() is some(Offer { ticket, .. }) {
       result == [Update { ticket, state: :refused(reason) }]
-        and tickets_of(@offered, name) == tickets_of(old @offered, name)[1..]
+        and offers_of(@offered, name) == offers_of(old @offered, name)[1..]
     } else {
       result.is_empty() and identical(self, old self)
     }
@@ -73,18 +91,18 @@ pub fn Tabs.hear(edit self, message: Message) -> List<Update> {
   }
 
   // A refusal accepts nothing, and no message changes another file's requests.
-  claim if message is :refused(_, _) { identical(@accepted, old @accepted) }
+  claim if message is :refused(_, _) | :misread(_, _, _) { identical(@accepted, old @accepted) }
   claim every other: Text {
     if other != subject_of(message) {
-      tickets_of(@offered, other) == tickets_of(old @offered, other)
+      offers_of(@offered, other) == offers_of(old @offered, other)
         and tickets_of(@accepted, other) == tickets_of(old @accepted, other)
     }
   }
 
   // No request is dropped in silence: each one is still on offer, or has been given an answer.
-  claim every ticket in tickets_of(old @offered, subject_of(message)) {
-    tickets_of(@offered, subject_of(message)).has(ticket)
-      or any update in result { update.ticket == ticket }
+  claim every offer in offers_of(old @offered, subject_of(message)) {
+    offers_of(@offered, subject_of(message)).has(offer)
+      or any update in result { update.ticket == offer.ticket }
   }
 
   // Nobody is told that a file is closed for any other reason.
@@ -92,12 +110,16 @@ pub fn Tabs.hear(edit self, message: Message) -> List<Update> {
 
   match message {
     :opened(name) => {
-      ticket = @take_offer(name) else return []
+      ticket = @take_offer(name, _ => true) else return []
       @accepted.get_or_insert(name, []).push(ticket)
       [Update { ticket, state: :open }]
     }
     :refused(name, reason) => {
-      ticket = @take_offer(name) else return []
+      ticket = @take_offer(name, _ => true) else return []
+      [Update { ticket, state: :refused(reason) }]
+    }
+    :misread(name, place, reason) => {
+      ticket = @take_offer(name, offer => offer.place == place) else return []
       [Update { ticket, state: :refused(reason) }]
     }
     :closed(name) => {
@@ -107,12 +129,12 @@ pub fn Tabs.hear(edit self, message: Message) -> List<Update> {
   }
 }
 
-fn Tabs.take_offer(edit self, name: Str) -> Ticket? {
-  edit tickets = @offered.get(name) else return none
-  if tickets.is_empty() { return none }
-  oldest = tickets.remove(0)
-  if tickets.is_empty() { @offered.swap_remove(name) }
-  oldest
+// Removes the oldest offer of this file that `fits`.
+fn Tabs.take_offer(edit self, name: Str, fits: fn(Offer) -> Bool) -> Ticket? {
+  edit offers = @offered.get(name) else return none
+  oldest = offers.remove(try offers.find_where(fits))
+  if offers.is_empty() { @offered.swap_remove(name) }
+  oldest.ticket
 }
 
 // Returns what the application's exit means for the launches.

@@ -21,26 +21,53 @@ test "a refusal answers the oldest offer, and leaves the next to be accepted" {
   expect tabs.at_exit(false) == [update(1, :lost)]
 }
 
-type File = a | b
-type Step = offer(File) | opened(File) | refused(File) | closed(File)
+test "a refusal whose reason only looks like a place answers the oldest offer" {
+  var tabs = Tabs.new()
+  tabs.offer("/a", ticket(0), Place { line: 1, column: 2 })
+  reason = each("3\t4\tno", "1\t2 apples", "1")
+  expect tabs.hear(tabs.interpret(:refused("/a", reason))) == [update(0, :refused(reason))]
+}
 
-// The model keeps each request's file and state in one list, where none means not yet answered.
+type File = a | b
+
+table Spot | place: Place                  | fields: Str {
+  top      | Place { line: 1, column: 2 }  | "\t1\t2"
+  beside   | Place { line: 1, column: 23 } | "\t1\t23"
+}
+
+// The last three are an older application's answers.
+type Step =
+  | offer(File, Spot?)
+  | opened(File)
+  | refused(File)
+  | closed(File)
+  | opened_at(File, Spot)
+  | refused_at(File, Spot)
+  | closed_at(File, Spot)
+
+fn parsed(line: Str) -> Message { protocol.parse(line) else panic("it isn't a message") }
+
+fn oldest(model: [(File, State?, Spot?)], file: File) -> Int? {
+  model.find_where(request => request.0 == file and request.1 is none)
+}
+
+// The model keeps each request's file, state and place in one list. No state means no answer yet.
 test "matches a plain list of requests" (steps: List<Step>, is_clean: Bool) {
-  var tabs = Tabs.new(), model = List<(File, State?)>(), told = List<State?>()
+  var tabs = Tabs.new(), model = List<(File, State?, Spot?)>(), told = List<State?>()
   for step in steps {
     message: Message = match step {
-      :offer(file) => {
-        tabs.offer(file.name, ticket(model.size))
-        model.push((file, none))
+      :offer(file, spot) => {
+        tabs.offer(file.name, ticket(model.size), spot?.place)
+        model.push((file, none, spot))
         told.push(none)
         continue
       }
       :opened(file) => {
-        if model.find((file, none)) is some(at) { model[at].1 = :open }
+        if oldest(model, file) is some(at) { model[at].1 = :open }
         :opened(file.name)
       }
       :refused(file) => {
-        if model.find((file, none)) is some(at) { model[at].1 = :refused("no") }
+        if oldest(model, file) is some(at) { model[at].1 = :refused("no") }
         :refused(file.name, "no")
       }
       :closed(file) => {
@@ -50,9 +77,24 @@ test "matches a plain list of requests" (steps: List<Step>, is_clean: Bool) {
 
         :closed(file.name)
       }
+      :opened_at(file, spot) => {
+        if model.find((file, none, spot)) is some(at) {
+          model[at].1 = :refused("the application doesn't understand places")
+        }
+
+        parsed("opened {file.name}{spot.fields}")
+      }
+      :refused_at(file, spot) => {
+        if (model.find((file, none, spot)) else oldest(model, file)) is some(at) {
+          model[at].1 = :refused("{spot.fields[1..]}\tno")
+        }
+
+        parsed("refused {file.name}{spot.fields}\tno")
+      }
+      :closed_at(file, spot) => parsed("closed {file.name}{spot.fields}")
     }
 
-    for news in tabs.hear(message) { told[news.ticket.index] = news.state }
+    for news in tabs.hear(tabs.interpret(message)) { told[news.ticket.index] = news.state }
     expect told == model.map(request => request.1)
   }
 
