@@ -4,6 +4,7 @@ import exec
 import io
 import system
 import tasks
+import ./arguments { Wanted }
 import ./backlog
 import ./mailbox { Answer, Mailbox, Posted }
 import ./owner
@@ -39,21 +40,22 @@ spec fn were_located(targets: [Target], root: Str) -> Bool {
 
 // Returns whether every file was opened, and closed too if that's awaited. One that fails doesn't
 // stop the others.
-pub fn open_files(options: Options, files: [Path]) -> Bool {
+pub fn open_files(options: Options, files: [Wanted]) -> Bool {
   // A file is only ever handed to the project that was found for it.
   claim before hand_over(_, root, targets) { were_located(targets, root) }
 
   var finder = projects.Finder.new(), by_root = Map<Text, List<Target>>(), is_ok = true
-  for file in files {
+  for wanted in files {
     invariant every root, targets in by_root { were_located(targets, root) }
 
-    location = finder.locate(file) catch e {
-      Log.line("handoff: {e}")
+    location = finder.locate(wanted.file) catch e {
+      Log.line(if wanted.typed is some(typed) { "handoff: {typed}: {e}" } else { "handoff: {e}" })
       is_ok = false
       continue
     }
 
-    by_root.get_or_insert(location.root, []).push(Target { path: location.path })
+    by_root.get_or_insert(location.root, [])
+      .push(Target { path: location.path, place: wanted.place })
   }
 
   // Each project has a task, so that a slow copy holds up only its own files.
@@ -218,18 +220,17 @@ fn Handover.report_answers(self, ending: Ending) -> List<Int> {
 
   var lines = List<u8>(), taken = List<Int>()
   for index, target in @targets {
-    path = target.path
     answer = @posted.answer(index) else {
-      Log.line("handoff: {path}: {@why_not_taken(ending)}")
+      Log.line("handoff: {target}: {@why_not_taken(ending)}")
       continue
     }
 
     match answer.state {
-      :refused(reason) => Log.line("handoff: {path}: copy {answer.copy_id} refused it: {reason}")
-      :given_up => Log.line("handoff: {path}: {@why_not_taken(:no_copy(backlog.max_strikes))}")
+      :refused(reason) => Log.line("handoff: {target}: copy {answer.copy_id} refused it: {reason}")
+      :given_up => Log.line("handoff: {target}: {@why_not_taken(:no_copy(backlog.max_strikes))}")
       :open | :closed | :lost => {
         taken.push(index)
-        lines.extend(@line("opened", answer, path))
+        lines.extend(@line("opened", answer, target))
       }
     }
   }
@@ -259,13 +260,13 @@ fn Handover.report_close(self, index: Int) -> Bool {
     last Posted.answer(_, _) returned some(answer) and result == (answer.state is :closed)
   }
 
-  (answer, path) = (@await_close(index), @targets[index].path)
+  (answer, target) = (@await_close(index), @targets[index])
   if answer.state is not :closed {
-    Log.line("handoff: {path}: copy {answer.copy_id} ended without closing it")
+    Log.line("handoff: {target}: copy {answer.copy_id} ended without closing it")
     return false
   }
 
-  io.write_stdout(@line("closed", answer, path))
+  io.write_stdout(@line("closed", answer, target))
   true
 }
 
@@ -292,6 +293,8 @@ fn Handover.await_close(self, index: Int) -> Answer {
   }
 }
 
-fn Handover.line(self, event: Str, answer: Answer, path: Str) -> List<u8> {
-  concat(["{event}\t{answer.copy_id}\t", protocol.field(@root), "\t", protocol.field(path), "\n"])
+fn Handover.line(self, event: Str, answer: Answer, target: Target) -> List<u8> {
+  (root, path) = (protocol.field(@root), protocol.field(target.path))
+  place = protocol.place_fields(target.place)
+  concat(["{event}\t{answer.copy_id}\t", root, "\t", path, place, "\n"])
 }

@@ -1,3 +1,4 @@
+import file_details
 import sim
 import server/scenarios {
   CommandResult, HostProcess, main_host, read_file, run_command, start_command, wait, write_file,
@@ -696,5 +697,51 @@ test "whatever fails, --wait ends, and succeeds only after its file was closed" 
     began = Clock.monotonic()
     launch = launch_under_faults(["--wait a/brief"])[0]
     if launch.exit_code() == 0 { expect Clock.monotonic() - began >= 10s }
+  })
+}
+
+test "--goto hands over each place in order and prints it, and without it there are none" {
+  with_machine(() => {
+    write_file("a/x", "")
+    (option, expected) = each(
+      ("-g", ["x\t12\t3", "y", "x\t7\t1"]),
+      ("--goto --", ["x\t12\t3", "y", "x\t7\t1"]),
+      ("", ["x:12:3", "y", "x:007"]),
+    )
+    launch = open("{option} a/x:12:3 a/y a/x:007")
+    id = copy_of(launch)
+    expect Editors.opened() == expected.map(name => "1 /here/a/{name}")
+    expect launch.stdout == expected.map(name => "opened\t{id}\t/here/a\t/here/a/{name}\n").join("")
+  })
+}
+
+test "a file's real path and project are found from FILE alone" {
+  with_machine(() => {
+    write_file("b/x", "")
+    main_host()
+      .run_function(() => file_details.make_symlink("../b/x", "a/link") catch e { panic("{e}") })
+    expect open("-g a/link:2:/../../a/y").stdout.ends_with("\t/here/b\t/here/b/x\t2\t1\n")
+  })
+}
+
+test "a place with no file after it opens nothing, and nor does a lone argument that fails" {
+  with_machine(() => {
+    expect open("-g a/x +12")
+      == CommandResult { exit_code: 2, stderr: "handoff: \"+12\": a file has to follow it\n" }
+    expect open("-g a/gone:3").exit_code == 1 and Editors.starts() == 0
+    expect open("-g").stdout.ends_with("\t/here\n")
+  })
+}
+
+test "with --goto, a failure names its argument or its place, and doesn't stop the others" {
+  with_machine(() => {
+    id = copy_of(open("a/x"))
+    expect open("-g a:1 +2 nowhere/x +3 a/huge +4 a/y") == CommandResult {
+      exit_code: 1,
+      stdout: "opened\t{id}\t/here/a\t/here/a/y\t4\t1\n",
+      stderr: "handoff: a:1: a folder has no lines\n"
+        + "handoff: \"+2 nowhere/x\": \"nowhere/\": no such file or folder\n"
+        + "handoff: /here/a/huge:3:1: copy {id} refused it: \"it's too large\"\n",
+    }
   })
 }

@@ -4,6 +4,7 @@ import exec
 import io
 import settings
 import system
+import ./arguments { Reading, Wanted }
 import ./launch
 import ./owner
 import ./projects
@@ -16,6 +17,7 @@ type Handoff =
 
 data Open {
   app: cli.Setting,   // the application, as a path or a name in PATH
+  goto: Bool,         // read FILE:LINE[:COLUMN] and +LINE[:COLUMN] FILE as places
   wait: Bool,         // return only when the files have been closed
   timeout: Timeout?,  // fail if a file hasn't been accepted in this time
 }
@@ -27,7 +29,7 @@ data Own { app: cli.Setting }
 Handoff is cli.Cli
 
 Open is cli.Cli {
-  app as "--app PROGRAM", wait as "-w --wait", timeout as "--timeout DURATION"
+  app as "--app PROGRAM", goto as "-g --goto", wait as "-w --wait", timeout as "--timeout DURATION"
 }
 
 Own is cli.Cli { app as "--app PROGRAM" }
@@ -47,13 +49,18 @@ fn home_folder() -> Path {
   home
 }
 
+fn read_files(files: [cli.File], has_places: Bool) -> Reading {
+  if files.is_empty() { return Reading { wanted: [Wanted { file: "." }] } }
+  if has_places { return arguments.read_all(files.map(file => file.text())) }
+  Reading { wanted: files.map(file => Wanted { file: file.path() }) }
+}
+
 fn open(files: [cli.File], options: Open) -> u8 {
   program = exec.which(options.app.setting())
     else return io.report(2, "handoff: {options.app.text()} isn't a program that can be run")
 
   // A link to the program is left alone, since vi and view may be one file and two applications.
   app = projects.in_real_folder(program.display())
-  paths: List<Path> = if files.is_empty() { ["."] } else { files.map(file => file.path()) }
   launch_options = launch.Options {
     home: home_folder(),
     app,
@@ -61,7 +68,13 @@ fn open(files: [cli.File], options: Open) -> u8 {
     timeout: options.timeout else forever,
   }
 
-  if launch.open_files(launch_options, paths) { 0 } else { 1 }
+  reading = read_files(files, options.goto) catch e {
+    return io.report(2, "handoff: {e.argument}: a file has to follow it")
+  }
+
+  for failure in reading.failures { Log.line(failure) }
+  is_ok = launch.open_files(launch_options, reading.wanted)
+  if is_ok and reading.failures.is_empty() { 0 } else { 1 }
 }
 
 fn run(command: Handoff) -> u8 {
