@@ -745,3 +745,44 @@ test "with --goto, a failure names its argument or its place, and doesn't stop t
     }
   })
 }
+
+test "places that race with copies that keep quitting each go to the copy that their launch names" {
+  set_time_limit(120s)
+  with_machine(() => {
+    write_file("a/flaky", "")
+    launches = simulate(only: [], () => tasks.map([1, 2, 3], n => open("-g a/flaky:{n}:{n}")))
+    wait(5s)
+    expect Editors.opened().size == 3
+    for at, launch in launches {
+      request = "/here/a/flaky\t{at + 1}\t{at + 1}"
+      expect Editors.last_opener(request) == copy_of(launch).to_int()
+    }
+  })
+}
+
+test "a file that crashes the application is one bad file, however many places are waiting" {
+  with_machine(() => {
+    Editors.set_style(each(Style.all))
+    for name in ["bad.c", "a.c"] { write_file("a/{name}", "") }
+    launch = open("-g {List.filled_by(20, at => "a/bad.c:{at + 1}").join(" ")} a/a.c:7:2")
+    wait(5s)
+    expect launch.exit_code == 1 and launch.stderr.lines().size == 20
+    expect launch.stdout.lines() is [line] and line.ends_with("\t/here/a/a.c\t7\t2")
+    expect Editors.opened() is [taken] and taken.ends_with(" /here/a/a.c\t7\t2")
+    expect Editors.starts() <= 5
+  })
+}
+
+test "whatever fails, a file is opened at its own place or not at all" {
+  set_time_limit(120s)
+  with_machine(() => {
+    for name in ["a/x", "a/x:1"] { write_file(name, "") }
+    main_host().run_function(() => io.sync_tree("a") catch e { panic("{e}") })
+
+    launch = launch_under_faults(["-g a/x:1 a/x:2:3"])[0]
+    opened = Set.of(Editors.opened().map(line => copy (line.cut(' ').1 else "")))
+    asked: Set<Text> = Set.of(["/here/a/x:1", "/here/a/x\t2\t3"])
+    expect asked.has_all(opened)
+    if launch.exit_code() == 0 { expect opened == asked }
+  })
+}

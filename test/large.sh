@@ -33,3 +33,22 @@ done
 for launch in "${launches[@]}"; do wait "$launch"; done
 for event in opened closed; do test "$(cat ../out[123] | grep -c ^$event)" = 9000; done
 test "$(cut -f 2 ../out[123] | sort -u | wc -l)" = 1
+
+# As many places in one file, and then the longest arguments, with a possible FILE at each colon.
+touch a.c
+cat > ../placed <<END
+#!/bin/sh
+timeout 50 head -n $((count + 10)) | tee ../requests | cut -f 1 | sed 's/^open/opened/'
+END
+chmod +x ../placed
+
+"$PROGRAM" open --app ../placed -g --wait $(seq -f a.c:%g:2 $count) > ../out &
+many=$!
+long=a.c$(printf ':1%.0s' $(seq 65534))
+"$PROGRAM" open --app ../placed -g --wait $(yes "$long" | head -n 10) > /dev/null
+wait $many
+
+path=$(pwd -P)/a.c
+diff <(grep ^opened ../out | cut -f 4-) <(seq -f "$path	%g	2" $count)
+diff <(grep '2$' ../requests) <(seq -f "open $path	%g	2" $count)
+test "$(grep -cxF "open $path	1	1" ../requests)" = 10
