@@ -46,7 +46,8 @@
 - With `--goto`, the first of these that fits decides what an argument is: a name that exists,
   `+LINE[:COLUMN]` for the next argument, `FILE:LINE[:COLUMN][:TEXT]` with the longest FILE that
   exists, or a plain name. README.md has the details.
-- Options are read before places, so in `+3 --wait a.c` the place is a.c's.
+- Options are read before places, so in `+3 --wait a.c` the place is a.c's. An argument that's empty
+  or just `-` is refused with 2, even after `+3`.
 - FILE is never empty, so `:12` is a plain name.
 - With `--goto`, a name that's too long for the system, or leads through a loop of links, doesn't
   exist. If anything else hides whether a name exists, as a folder that can't be searched does, its

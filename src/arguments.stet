@@ -71,6 +71,22 @@ pub fn read_all(arguments: [Str]) -> Reading {
 }
 
 fn meaning_of(argument: Str) -> Meaning {
+  // A name that exists is never read as a place.
+  claim if succeeds and result is not :plain_name { exists(argument) returned false }
+
+  // FILE is the start of the argument. It exists, and no longer one that a path could be does.
+  claim if succeeds and result is :file_at(file, _) {
+    argument.starts_with(file) and exists(file) returned true
+  }
+
+  claim if succeeds and result is :file_at(file, _) {
+    every size in file.size + 1..min(argument.size, 4096) {
+      if has_line_at(argument, size) {
+        any exists(name) returned false { name.bytes == argument.bytes[..size] }
+      }
+    }
+  }
+
   if exists(argument) { return :plain_name }
 
   if argument.strip_prefix("+") is some(rest) {

@@ -147,6 +147,8 @@ pub fn Mailbox.post(self, targets: [Target], wait: Duration = forever) -> Posted
 }
 
 fn places_by_index(targets: [Target]) -> Map<Int, Place> {
+  claim every index, target in targets { result.get(index) == target.place }
+
   var by_index = Map<Int, Place>()
   for index, target in targets {
     if target.place is some(place) { by_index[index] = place }
@@ -175,6 +177,10 @@ fn read_strikes(request: io.Folder) -> Strikes? {
 }
 
 fn read_places(request: io.Folder) -> Map<Int, Place> {
+  // Places that can't be read aren't taken for none.
+  claim every io.Folder.read(_, _) failed e { fails or e.reason is :missing }
+  claim if succeeds { json.decode_saved<Places> never failed }
+
   saved = request.read("places") catch io.Error { reason: :missing, .. } { return Map() }
   json.decode_saved<Places>(saved).by_index
 }
@@ -275,6 +281,10 @@ fn Mailbox.read_entries(self, name: Str) -> List<Entry> {
         and entry.ticket.index == at
         and any read_answer(_, index) returned answer { index == at and answer == entry.answer }
     }
+  }
+
+  claim if succeeds {
+    last read_places returned found and every at, entry in result { entry.place == found.get(at) }
   }
 
   folder = @folder.subfolder("inbox/{name}")

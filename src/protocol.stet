@@ -75,6 +75,9 @@ pub fn name_of(path: Str) -> Text { system.decode_file_name(field(path)) }
 
 // Returns what follows the path in a line about a request.
 pub fn place_fields(place: Place?) -> Text {
+  claim result.is_empty() == (place is none)
+  claim place is none or result.starts_with("\t")
+
   Place { line, column } = place else return ""
   "\t{line}\t{column}"
 }

@@ -46,6 +46,12 @@ pub fn Tabs.offer(edit self, name: Str, ticket: Ticket, place: Place? = none) {
 // An older application's refusal has the place where the reason belongs. Only the offers can tell
 // that from a reason that happens to begin with two numbers.
 pub fn Tabs.interpret(self, message: Message) -> Message {
+  // Only a refusal is changed, and it still fails an offer of that file, for that reason.
+  claim result == message
+    or result is :misread(name, place, reason)
+      and message == :refused(name, reason)
+      and any offer in offers_of(@offered, name) { offer.place == place }
+
   if message is :refused(name, reason)
       and protocol.split_place(reason) is some((place, _))
       and @offered.get(name) is some(offers)
@@ -74,6 +80,17 @@ pub fn Tabs.hear(edit self, message: Message) -> List<Update> {
     if offers_of(old @offered, name).first() is some(Offer { ticket, .. }) {
       result == [Update { ticket, state: :refused(reason) }]
         and offers_of(@offered, name) == offers_of(old @offered, name)[1..]
+    } else {
+      result.is_empty() and identical(self, old self)
+    }
+  }
+
+  // An answer that repeats a place fails the oldest offer with that place, and no other.
+  claim if message is :misread(name, place, reason) {
+    offers = offers_of(old @offered, name)
+    if offers.find_where(offer => offer.place == place) is some(at) {
+      result == [Update { ticket: offers[at].ticket, state: :refused(reason) }]
+        and offers_of(@offered, name) == offers[..at] + offers[at + 1..]
     } else {
       result.is_empty() and identical(self, old self)
     }
