@@ -1,11 +1,9 @@
 # Notes
 
 ## Open questions about the spec
-- **Which request does an older application's `refused` answer, if it repeats a place?** The ticket
-  covers only `opened` and `closed`. Here it's the oldest unanswered one with that path and place,
-  or else with that path. The reason is shown whole, with the place, as it may be a real one.
-- **Should a launch say so when an owner from the last release drops its place?** Here it can't
-  tell, so its `opened` and `closed` lines end with the place that it asked for.
+- **Is `file:///x` an address even where the working folder holds a folder named `file:`, with `x`
+  in it?** Here it is, or such a folder could divert an address, against rules 12 and 13. Rule 11 is
+  kept, as that file still opens under its own name, `file:/x`.
 
 ## Rules that must always hold
 1. My file goes to the copy for the nearest project that encloses it, and a relative path means
@@ -25,6 +23,8 @@
     Only an owner from an earlier release may drop it, and the file still reaches that one.
 11. A file that exists opens under its own name, and no file's name can pose as a place to the
     application.
+12. An address opens the same file, in the same copy, as the path that it stands for.
+13. An address on another host never opens a file here.
 
 ## Other rules that a user would notice
 - The owner is a background process, so the first launch's `--wait` returns when its file is closed.
@@ -43,19 +43,31 @@
 - A launch keeps three or four files open for each project. Those beyond its hard limit fail.
 - `root` prints the path's own bytes, with no escapes.
 - A file that fails doesn't stop the others in its launch.
-- With `--goto`, the first of these that fits decides what an argument is: a name that exists,
-  `+LINE[:COLUMN]` for the next argument, `FILE:LINE[:COLUMN][:TEXT]` with the longest FILE that
-  exists, or a plain name. README.md has the details.
+- For `open` and `root`, an argument that begins with `file://` is an address, and is read as if its
+  path had been typed. Its host has to be empty or `localhost`. README.md has the details.
+- `file://` and `localhost` have to be spelled just so, in lower case and with no `%`. So `FILE:///x`
+  is a plain name, and `file://LOCALHOST/x` fails.
+- An address is decoded whole before a place is looked for. So `%3A` is a colon like any other, and
+  `%00` fails even in the text after a place. A `+LINE` before an address that fails is used up.
+- With `--goto`, the first of these that fits decides what an argument or an address's path is: a
+  name that exists, `+LINE[:COLUMN]` for the next argument, `FILE:LINE[:COLUMN][:TEXT]` with the
+  longest FILE that exists, or a plain name. README.md has the details.
 - Options are read before places, so in `+3 --wait a.c` the place is a.c's. An argument that's empty
   or just `-` is refused with 2, even after `+3`.
 - FILE is never empty, so `:12` is a plain name.
 - With `--goto`, a name that's too long for the system, or leads through a loop of links, doesn't
   exist. If anything else hides whether a name exists, as a folder that can't be searched does, its
   argument fails.
-- A failure shows an argument's first 1,000 bytes. Once a file has been handed over, a failure names
-  its real path, and any place as `:LINE:COLUMN`.
+- A failure shows an argument's first 1,000 bytes, with quotes, backslashes and control characters
+  escaped. Until it's handed over, an address is named as it was typed, even if it's the mailbox
+  that fails. Once a file has been handed over, a failure names its real path, and any place as
+  `:LINE:COLUMN`.
 - An `opened` that repeats a place fails the oldest unanswered request with that path and place. A
   `closed` that does closes nothing.
+- A `refused` that repeats a place answers the oldest unanswered request with that path and place,
+  or else with that path. Its reason is shown whole, with the place, as it may be a real one.
+- A launch can't tell that an owner from before there were places has dropped its place, so its
+  `opened` and `closed` lines end with the place that it asked for.
 - A launch prints a project's `opened` lines together, and then its `closed` lines, each in the
   order of the arguments. Projects come in any order. If it can't print, it stops waiting for that
   project, and exits with 1.
