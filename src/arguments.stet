@@ -1,7 +1,10 @@
-// Reads the arguments of `open --goto`, which may give places. README.md has the rules.
+// Reads the arguments that name files, which may be addresses or give places. README.md has the
+// rules.
+import cli
 import file_details
 import io
 import system
+import ./addresses
 import ./places { Place }
 
 // Linux takes no longer path. Long text could otherwise cost a look at the disk for each colon.
@@ -29,6 +32,12 @@ Problem is Shown {
 type Digits { line: Text, column: Text }
 
 type Meaning = plain_name | place_for_next(Digits) | file_at(Text, Digits)
+
+// Reads an argument that gives no place.
+pub fn path_of(file: cli.File) -> Path {
+  if not addresses.is_address(file.text()) { return file.path() }
+  system.any_path(addresses.name_in(file.text()))
+}
 
 // An argument that fails doesn't stop the others.
 pub fn read_all(arguments: [Str]) -> Reading {

@@ -4,6 +4,7 @@ import exec
 import io
 import settings
 import system
+import ./addresses
 import ./arguments { Reading, Wanted }
 import ./launch
 import ./owner
@@ -77,14 +78,21 @@ fn open(files: [cli.File], options: Open) -> u8 {
   if is_ok and reading.failures.is_empty() { 0 } else { 1 }
 }
 
+fn print_root(file: cli.File) -> u8 {
+  var finder = projects.Finder.new()
+  location = finder.locate(arguments.path_of(file)) catch e {
+    if not addresses.is_address(file.text()) { fail e }
+    return io.report(1, "handoff: {file.text()}: {e}")
+  }
+
+  io.write_stdout(concat([system.raw_name_bytes(location.root), "\n"]))
+  0
+}
+
 fn run(command: Handoff) -> u8 {
   match command {
     :open(files, options) => open(files, options)
-    :root(file) => {
-      var finder = projects.Finder.new()
-      io.write_stdout(concat([system.raw_name_bytes(finder.locate(file.path()).root), "\n"]))
-      0
-    }
+    :root(file) => print_root(file)
     :own(root, options) => owner.own(home_folder(), options.app.setting(), root.path())
   }
 }

@@ -11,6 +11,22 @@ test "root prints a file's project" with scenarios {
   })
 }
 
+test "root takes an address, and names one that fails as it was typed" with scenarios {
+  scenarios.run(main, autostart: false, files: [("my app/.git", "")], () => {
+    expect run_command("root file:///here/my%20app/a.c")
+      == CommandResult { stdout: "/here/my app\n" }
+
+    (address, reason) = each(
+      ("file://elsewhere/here/my%20app", "an address's host has to be empty or localhost"),
+      ("file://my%20app", "the address has no path"),
+      ("file:///here/a.c%00", "a path can't hold %00"),
+      ("file:///gone/x%20y", "\"/gone/\": no such file or folder"),
+    )
+    expect run_command("root {address}")
+      == CommandResult { exit_code: 1, stderr: "handoff: \"{address}\": {reason}\n" }
+  })
+}
+
 test "a stranger's marker in a folder like /tmp doesn't make it a project" with scenarios {
   scenarios.run(main, autostart: false, files: [("drop/.git", "")], () => {
     main_host().run_function(() => {
