@@ -39,7 +39,23 @@ pub fn path_of(file: cli.File) -> Path {
   system.any_path(addresses.name_in(file.text()))
 }
 
-// An argument that fails doesn't stop the others.
+// Reads arguments that give no places. One that fails doesn't stop the others.
+pub fn read_plain(files: [cli.File]) -> Reading {
+  var reading = Reading {}
+  for argument in files {
+    file = path_of(argument) catch e {
+      reading.failures.push("handoff: {argument.text()}: {e}")
+      continue
+    }
+
+    typed: Text? = if addresses.is_address(argument.text()) { argument.text() } else { none }
+    reading.wanted.push(Wanted { file, typed })
+  }
+
+  reading
+}
+
+// Reads the arguments of `open --goto`. One that fails doesn't stop the others.
 pub fn read_all(arguments: [Str]) -> Reading {
   var reading = Reading {}, next = 0
   while next < arguments.size {
@@ -47,33 +63,32 @@ pub fn read_all(arguments: [Str]) -> Reading {
     next += 1
 
     var typed: Text = argument
-    meaning = meaning_of(argument) catch e {
+    wanted = {
+      var name = addresses.name_in(argument), digits: Digits? = none
+      match meaning_of(name) {
+        :plain_name => {}
+        :place_for_next(given) => {
+          following = arguments.get(next) else fail NoFileFollows { argument }
+          digits = given
+          typed.add(" {following}")
+          next += 1
+          name = addresses.name_in(following)
+        }
+        :file_at(file, given) => {
+          name = file
+          digits = given
+        }
+      }
+
+      file = system.any_path(name)
+      Wanted { file, place: digits.map(given => place_in(file, given)), typed }
+    } catch e {
+      if e is NoFileFollows(last) { fail last }
       reading.failures.push("handoff: {typed}: {e}")
       continue
     }
 
-    var name: Text = argument, digits: Digits? = none
-    match meaning {
-      :plain_name => {}
-      :place_for_next(given) => {
-        name = arguments.get(next) else fail NoFileFollows { argument }
-        digits = given
-        typed.add(" {name}")
-        next += 1
-      }
-      :file_at(file, given) => {
-        name = file
-        digits = given
-      }
-    }
-
-    file = system.any_path(name)
-    place = digits.map(given => place_in(file, given)) catch e {
-      reading.failures.push("handoff: {typed}: {e}")
-      continue
-    }
-
-    reading.wanted.push(Wanted { file, place, typed })
+    reading.wanted.push(wanted)
   }
 
   reading

@@ -83,6 +83,37 @@ test "each failure names its argument, and doesn't stop the others" {
     ]
 }
 
+test "an address is read as its path would be, alone or after a +LINE" {
+  for name in ["a.c:12", "my notes"] { io.save("./{name}", "") }
+  (typed, path) = each(
+    ("a.c:13:3", "a.c:13:3"),
+    ("a.c:12", "a.c:12"),
+    ("a.c%3A1%32%3a%34", "a.c:12:4"),
+    ("my%20notes:4: 100% done", "my notes:4: 100% done"),
+    ("new%2520one", "new%20one"),
+  )
+  expected = shown(["/here/{path}", "+7:2", "/here/{path}"])
+  expect expected.all(line => line.starts_with("/here/"))
+  expect shown(["file:///here/{typed}", "+7:2", "file://localhost/here/{typed}"]) == expected
+}
+
+test "an address that fails is named as it was typed, and uses up its +LINE" {
+  expect shown([
+    "file://far/here/a.c:1", "file://localhost:12", "file:///here/a.c:1:%00", "file:///here/%41:1",
+    "file:///here/sr%63:1", "+0", "file:///here/%61.c", "+3", "file://far/here/a.c", "b.c",
+  ])
+    == [
+      "b.c",
+      "handoff: file://far/here/a.c:1: an address's host has to be empty or localhost",
+      "handoff: file://localhost:12: the address has no path",
+      "handoff: \"file:///here/a.c:1:%00\": a path can't hold %00",
+      "handoff: \"file:///here/%41:1\": no such file. For a new one, put +LINE before its name",
+      "handoff: \"file:///here/sr%63:1\": a folder has no lines",
+      "handoff: \"+0 file:///here/%61.c\": a line has to be from 1 to 2147483647",
+      "handoff: \"+3 file://far/here/a.c\": an address's host has to be empty or localhost",
+    ]
+}
+
 // What may stand between two colons, and its number if it's digits.
 table Part | spelling: Str | number: Int? {
   nothing  | ""            | none

@@ -786,3 +786,36 @@ test "whatever fails, a file is opened at its own place or not at all" {
     if launch.exit_code() == 0 { expect opened == asked }
   })
 }
+
+test "an address opens the same file, in the same copy, as its path" {
+  with_machine(() => {
+    by_path = open("'a/inner/my notes'")
+    _ = copy_of(by_path)
+    before = each("", "--", "-g", "-g --")
+    expect open("{before} file://{each("", "localhost")}/here/a/inner%2Fmy%20notes") == by_path
+    expect Editors.opened() == ["1 /here/a/inner/my notes", "1 /here/a/inner/my notes"]
+  })
+}
+
+test "an address that fails is named as it was typed, and doesn't stop the others" {
+  with_machine(() => {
+    id = copy_of(open("a/x"))
+    expect open("{each("", "-g")} file://far/here/a/x file:///gone/x%20y file:///here/a/hug%65 a/y")
+      == CommandResult {
+        exit_code: 1,
+        stdout: "opened\t{id}\t/here/a\t/here/a/y\n",
+        stderr: "handoff: file://far/here/a/x: an address's host has to be empty or localhost\n"
+          + "handoff: \"file:///gone/x%20y\": \"/gone/\": no such file or folder\n"
+          + "handoff: /here/a/huge: copy {id} refused it: \"it's too large\"\n",
+      }
+  })
+}
+
+test "an address on another host opens nothing, even if it could be a relative path" {
+  with_machine(() => {
+    main_host().run_function(() => io.make_folders("file:/far/here/a") catch e { panic("{e}") })
+    expect open("{each("", "--", "-g", "-g +1")} file://far/here/a").exit_code == 1
+    expect Editors.starts() == 0
+    expect open("file:/far/here/a").stdout.ends_with("\t/here/file:/far/here/a\n")
+  })
+}

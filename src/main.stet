@@ -53,7 +53,7 @@ fn home_folder() -> Path {
 fn read_files(files: [cli.File], has_places: Bool) -> Reading {
   if files.is_empty() { return Reading { wanted: [Wanted { file: "." }] } }
   if has_places { return arguments.read_all(files.map(file => file.text())) }
-  Reading { wanted: files.map(file => Wanted { file: file.path() }) }
+  arguments.read_plain(files)
 }
 
 fn open(files: [cli.File], options: Open) -> u8 {
