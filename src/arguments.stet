@@ -11,7 +11,7 @@ import ./places { Place }
 const max_path_bytes = 4095
 
 // A file to open. `typed` is what asked for it, if that's to be named when it fails.
-pub data Wanted { file: Path, place: Place? = none, typed: Text? = none }
+pub data Wanted { file: Path, place: Place? = none, typed: Text? = none, is_address: Bool = false }
 
 pub data Reading { wanted: List<Wanted> = [], failures: List<LogLine> = [] }
 
@@ -48,8 +48,9 @@ pub fn read_plain(files: [cli.File]) -> Reading {
       continue
     }
 
-    typed: Text? = if addresses.is_address(argument.text()) { argument.text() } else { none }
-    reading.wanted.push(Wanted { file, typed })
+    is_address = addresses.is_address(argument.text())
+    typed: Text? = if is_address { argument.text() } else { none }
+    reading.wanted.push(Wanted { file, typed, is_address })
   }
 
   reading
@@ -81,7 +82,8 @@ pub fn read_all(arguments: [Str]) -> Reading {
       }
 
       file = system.any_path(name)
-      Wanted { file, place: digits.map(given => place_in(file, given)), typed }
+      place = digits.map(given => place_in(file, given))
+      Wanted { file, place, typed, is_address: addresses.is_address(arguments[next - 1]) }
     } catch e {
       if e is NoFileFollows(last) { fail last }
       reading.failures.push("handoff: {typed}: {e}")

@@ -42,9 +42,10 @@ spec fn were_located(targets: [Target], root: Str) -> Bool {
 // stop the others.
 pub fn open_files(options: Options, files: [Wanted]) -> Bool {
   // A file is only ever handed to the project that was found for it.
-  claim before hand_over(_, root, targets) { were_located(targets, root) }
+  claim before hand_over(_, root, targets, _) { were_located(targets, root) }
 
   var finder = projects.Finder.new(), by_root = Map<Text, List<Target>>(), is_ok = true
+  var addresses_by_root = Map<Text, List<Text>>()
   for wanted in files {
     invariant every root, targets in by_root { were_located(targets, root) }
 
@@ -56,11 +57,14 @@ pub fn open_files(options: Options, files: [Wanted]) -> Bool {
 
     by_root.get_or_insert(location.root, [])
       .push(Target { path: location.path, place: wanted.place })
+    if wanted.is_address and wanted.typed is some(typed) {
+      addresses_by_root.get_or_insert(location.root, []).push(typed)
+    }
   }
 
   // Each project has a task, so that a slow copy holds up only its own files.
   results = tasks.map(by_root.keys(), root => {
-    hand_over(options, root, by_root[root]) catch e {
+    hand_over(options, root, by_root[root], addresses_by_root.get(root) else []) catch e {
       Log.line("handoff: {root}: {e}")
       false
     }
@@ -81,7 +85,8 @@ type Handover {
 // Why a launch stopped waiting for answers.
 type Ending = answered | no_copy(tries: Int) | timed_out
 
-fn hand_over(options: Options, root: Str, targets: [Target]) -> Bool {
+// `addresses` are those among the files, as they were typed. They're named if no request is left.
+fn hand_over(options: Options, root: Str, targets: [Target], addresses: [Text]) -> Bool {
   // It leaves one request, for all these files, in this project's mailbox.
   claim before Mailbox.open(_, app, project) { app == options.app and project == root }
   claim before Mailbox.post(_, asked, _) { asked == targets }
@@ -92,10 +97,15 @@ fn hand_over(options: Options, root: Str, targets: [Target]) -> Bool {
     every index in 0..targets.size { Handover.report_close(index: index) returned true }
   }
 
-  mailbox = Mailbox.open(options.home, options.app, root)
-  began = Clock.monotonic()
-  posted = mailbox.post(targets, options.timeout)
-  handover = Handover { options, root, targets, mailbox, posted }
+  (handover, began) = {
+    mailbox = Mailbox.open(options.home, options.app, root)
+    now = Clock.monotonic()
+    posted = mailbox.post(targets, options.timeout)
+    (Handover { options, root, targets, mailbox, posted }, now)
+  } catch e {
+    for address in addresses { Log.line("handoff: {address}: {e}") }
+    fail e
+  }
 
   taken = handover.report_answers(handover.await_answers(began))
   var is_ok = taken.size == targets.size

@@ -819,3 +819,18 @@ test "an address on another host opens nothing, even if it could be a relative p
     expect open("file:/far/here/a").stdout.ends_with("\t/here/file:/far/here/a\n")
   })
 }
+
+test "an address is named if its request can't be left, and another project's still opens" {
+  with_machine(() => {
+    _sweep = main_host().run_function(() => {
+      io.lock("{mailbox_of_a().path}/drafts/") catch e { panic("{e}") }
+    })
+
+    (before, named) = each(("", ""), ("-g", ""), ("-g +3", "+3 "))
+    launch = open("--timeout 1s {before} file:///here/a/x%20y a/z file:///here/b/z")
+    expect launch.exit_code == 1 and Editors.opened() == ["1 /here/b/z"]
+    expect launch.stderr.lines() is [address, project]
+      and project.strip_prefix("handoff: /here/a: ") is some(reason)
+      and address == "handoff: \"{named}file:///here/a/x%20y\": {reason}"
+  })
+}
