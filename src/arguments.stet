@@ -35,6 +35,13 @@ type Meaning = plain_name | place_for_next(Digits) | file_at(Text, Digits)
 
 // Reads an argument that gives no place.
 pub fn path_of(file: cli.File) -> Path {
+  // An address is never taken for a relative path, even if it fails.
+  claim if succeeds and file.text().starts_with("file://") {
+    any addresses.name_in(asked) returned name {
+      asked == file.text() and result == system.any_path(name)
+    }
+  }
+
   if not addresses.is_address(file.text()) { return file.path() }
   system.any_path(addresses.name_in(file.text()))
 }
