@@ -93,3 +93,104 @@ README.md, NOTES.md or a claim allows each of these. I saw each one, and it coul
 
 Not tried: a full disk under the mailbox, a user other than root, a launch that's suspended while it
 holds the lock, and an owner from an earlier release.
+
+## 2027-01-07, at 927b69a
+
+A second look at the same code, where the review above didn't go. Its three bugs haven't been
+mended. There are two more.
+
+### Bugs, worst first
+
+**1. A file's name can pose as a second request, by a control character that isn't ASCII.** In a new
+folder with a `.git`, save this as `App.java`, and `exec java App.java` as the shell script `app`.
+
+    class App { public static void main(String[] args) {
+      var in = new java.util.Scanner(System.in, "UTF-8");
+      while (in.hasNextLine()) {
+        String line = in.nextLine();
+        System.err.println(line);
+        System.out.println("opened " + line.substring(5));
+      }
+    } }
+
+Then open a file whose path has U+0085, the control character "next line", as a stranger's
+repository could:
+
+    mkdir -p $'x\xc2\x85open /etc'
+    handoff open --app ./app --timeout 3s $'x\xc2\x85open /etc/passwd'
+
+- Right answer: one request, for that file, as there is with `\n` in place of `\xc2\x85`. README.md
+  says that a control character is written in octal, and rule 6 in NOTES.md that no name can pose as
+  a second request.
+- What it did, with Java 17: it sent the character as it was. The log shows that the application got
+  two requests, `open …/x` and `open /etc/passwd`. The file that was asked for timed out, and without
+  `--timeout` nothing would end that wait.
+- U+2028 and U+2029, Unicode's line and paragraph separators, do the same. An application that ends
+  lines only at LF isn't fooled, but README.md doesn't ask for that. U+009B, which can begin a
+  terminal's escape sequence, is also printed as it is in the `opened` line.
+
+**2. Ctrl-C or `--timeout` doesn't stop a large launch, and the next launch waits behind it.** Save
+this as `app`, in a new folder with a `.git`. It takes a few milliseconds for each file.
+
+    #!/bin/bash
+    while IFS= read -r -t 2 line; do
+      echo "$line" >> seen; sleep 0.002; echo "opened ${line#open }"
+    done
+
+Then run:
+
+    timeout -s INT 1 handoff open --app ./app $(seq -f file%g 10000)
+    sleep 1.5; handoff open --app ./app next; wc -l seen
+
+- Right answer: the copy gets no more of those files than it had been sent. NOTES.md says that a
+  launch that's killed or times out withdraws its request, and excepts only a file that was sent.
+- What it did: 1.5 s after the launch had ended, the inbox was empty, and the copy had been sent
+  about 2,500 files, counting those in its pipe. It was then sent the other 7,500, and opened all
+  10,000. `next` took 35 s. With `--timeout 1s` in place of the signal, 9,747 files were reported as
+  failed, and all were opened.
+- So someone who opens a whole tree by mistake can't take it back. Unlike the first bug of the
+  review above, this needs no `--wait` and no crash.
+
+### Known gaps, for the owner to decide
+
+README.md or NOTES.md allows each of these, or is silent. I saw each one, and it could hurt a user.
+
+- **A copy that git starts keeps git's variables, and can then make a wrong commit.** That follows
+  from README.md's `EDITOR` example, since a copy has its first launch's environment. After
+  `git commit -a` had started one, its `GIT_INDEX_FILE` was still `.git/index.lock`. When that copy
+  later ran `git add g; git commit`, the commit also deleted the repository's other file, and a
+  stale `index.lock` then stopped `git add` outside it. After an `--amend` of someone else's commit,
+  the copy's commit had that author and date too. handoff gives no warning.
+- **A file that crashes the application just after `opened` isn't held to four copies.** With 100 of
+  grep's hits in one such file, `open -g` started and crashed 100 copies, and exited with 0.
+- **A project that's renamed leaves its copy with the old name.** After `mv p p.old` and a new `p`,
+  the new project's files go to the copy that's running in `p.old`. `p.old/a`, which that copy had
+  open, is opened again in a second one.
+- **A stranger's link in a folder like /tmp is followed.** The copy is given the link's target, even
+  a new file in my project, so `fs.protected_symlinks` can't stop the editor from writing there. I
+  used `chown -h`. That setting is off here, so I couldn't see whether it stops handoff itself.
+- **A mailbox that belongs to another user is used, with only a warning,** as root's launch would
+  find one after `su` or `sudo -E`. Whoever owns it can write requests for root's copy. I used
+  `chown`, and saw only that the launch goes on.
+- **If a copy exits while its answers can't be saved, a closed file is reported as lost.** It wrote
+  `closed` and exited with 0, but `--wait` said "ended without closing it", and exited with 1.
+
+### What else I tried, and found right
+
+- 36,000 random paths, places and addresses, in 60 random trees of links and nested projects,
+  against a model written from README.md. Every path, root, place and failure matched.
+- 3,000 launches, 25 at a time, some of them suspended, while owners were killed or stopped 160
+  times. None hung, no file went to a copy after the one that was named, and every `closed` line and
+  exit code was right.
+- Owners and launches built from aa991c4 and cfe05ae, mixed with today's in both directions.
+- What a copy inherits: open files, the limit on them, odd variables, and ignored or blocked signals.
+  Seven signals in a row to an owner whose copy took a minute to quit. A stopped copy.
+- A launch that's held up with the lock, 400 projects under a limit of 1,024 open files, and answers
+  that can't be saved for a while. For that and the last gap, I set the owner's limit on file size
+  to 0.
+- A copy that answers 40,000 files and exits at once, and one that exits with 10,000 waiting while a
+  helper holds its input. 2,000 copies that each took one file (102 s).
+- Paths in /proc and /dev, pipes as files, a project inside the folder for mailboxes, and odd
+  settings and timeouts.
+
+Not tried: a disk that's really full, and a user other than root.
