@@ -1,9 +1,7 @@
 # Notes
 
 ## Open questions about the spec
-- **Is `file:///x` an address even where the working folder holds a folder named `file:`, with `x`
-  in it?** Here it is, or such a folder could divert an address, against rules 12 and 13. Rule 11 is
-  kept, as that file still opens under its own name, `file:/x`.
+None.
 
 ## Rules that must always hold
 1. My file goes to the copy for the nearest project that encloses it, and a relative path means
@@ -25,6 +23,8 @@
     application.
 12. An address opens the same file, in the same copy, as the path that it stands for.
 13. An address on another host never opens a file here.
+14. An address is an address even beside a folder named `file:`. With `./` before it, it's a
+    relative path.
 
 ## Other rules that a user would notice
 - The owner is a background process, so the first launch's `--wait` returns when its file is closed.
@@ -77,7 +77,7 @@
 - Launches meet only if they use the same folder for mailboxes, which has to be an absolute path on
   a disk that no other machine uses.
 - A copy has failed unless it answered something and exited with 0. If it had answered something,
-  its failure can't be the first of a file's three.
+  its failure is one of a file's three only if that file had already waited through another.
 - When a file fails for ending three copies, so does every request for it that's waiting, at any
   place. A later request starts afresh.
 - After a crash, a file that's never answered holds up the rest while its launch waits, and for five

@@ -148,7 +148,8 @@ pub fn Backlog.blame(self, has_answered: Bool) -> Blame {
     }
   }
 
-  // A copy that had been working may have failed for any reason, so that's no file's first strike.
+  // A copy that had been working may have failed for any reason, so that's a strike only for a file
+  // that has waited through a failure before.
   if sent is [suspect] and (suspect.strikes is not none or not has_answered) {
     earlier = suspect.strikes else 0
     if earlier < max_strikes - 1 {

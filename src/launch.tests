@@ -129,6 +129,15 @@ test "a launch gives up on a file that crashes every copy" {
   })
 }
 
+test "a bad file ends four copies at most, even if its first strike is a copy that had answered" {
+  with_machine(() => {
+    Editors.set_style(:reads_ahead)
+    expect open("a/x a/bad").exit_code == 1
+    wait(5s)
+    expect Editors.opened() == ["2 /here/a/x"] and Editors.crashes().keys() == [1, 2, 3, 4]
+  })
+}
+
 type File = good | bad1 | bad2
 type Files = List<File> where 1 <= it.size <= 4
 
@@ -817,6 +826,15 @@ test "an address on another host opens nothing, even if it could be a relative p
     expect open("{each("", "--", "-g", "-g +1")} file://far/here/a").exit_code == 1
     expect Editors.starts() == 0
     expect open("file:/far/here/a").stdout.ends_with("\t/here/file:/far/here/a\n")
+  })
+}
+
+test "an address is one even beside a folder named file:, and ./ before it gives the path" {
+  with_machine(() => {
+    for name in ["a/x", "file:/here/a/x"] { write_file(name, "") }
+    option = each("", "-g")
+    expect open("{option} file:///here/a/x").stdout.ends_with("\t/here/a/x\n")
+    expect open("{option} ./file:///here/a/x").stdout.ends_with("\t/here/file:/here/a/x\n")
   })
 }
 
