@@ -25,6 +25,7 @@ None.
 13. An address on another host never opens a file here.
 14. An address is an address even beside a folder named `file:`. With `./` before it, it's a
     relative path.
+15. My copy never inherits a git command's index, repository or author.
 
 ## Other rules that a user would notice
 - The owner is a background process, so the first launch's `--wait` returns when its file is closed.
@@ -73,7 +74,8 @@ None.
   project, and exits with 1.
 - An application is known by its folder's real path and its own name, so two links to one program
   are two applications.
-- A copy has the environment of the launch that started it, with HANDOFF_DIR set, and no terminal.
+- A copy has the environment of the launch that started it, with HANDOFF_DIR set and without the
+  variables of git's that README.md lists. It has no terminal.
 - Launches meet only if they use the same folder for mailboxes, which has to be an absolute path on
   a disk that no other machine uses.
 - A copy has failed unless it answered something and exited with 0. If it had answered something,

@@ -29,6 +29,33 @@ pub const gave_way_code = 3
 // The key of the application, which is the owner's only child.
 const app_key = 0
 
+// These belong to one git command, such as the one that ran a launch as its editor. A copy outlives
+// that command, and with them its own commits would get the wrong index, repository or author.
+const git_command_variables: List<exec.EnvVar> = [
+  exec.unset("GIT_ALTERNATE_OBJECT_DIRECTORIES"),
+  exec.unset("GIT_CONFIG"),
+  exec.unset("GIT_CONFIG_PARAMETERS"),
+  exec.unset("GIT_CONFIG_COUNT"),
+  exec.unset("GIT_OBJECT_DIRECTORY"),
+  exec.unset("GIT_DIR"),
+  exec.unset("GIT_WORK_TREE"),
+  exec.unset("GIT_IMPLICIT_WORK_TREE"),
+  exec.unset("GIT_GRAFT_FILE"),
+  exec.unset("GIT_INDEX_FILE"),
+  exec.unset("GIT_NO_REPLACE_OBJECTS"),
+  exec.unset("GIT_REPLACE_REF_BASE"),
+  exec.unset("GIT_PREFIX"),
+  exec.unset("GIT_INTERNAL_SUPER_PREFIX"),
+  exec.unset("GIT_SHALLOW_FILE"),
+  exec.unset("GIT_COMMON_DIR"),
+  exec.unset("GIT_AUTHOR_NAME"),
+  exec.unset("GIT_AUTHOR_EMAIL"),
+  exec.unset("GIT_AUTHOR_DATE"),
+  exec.unset("GIT_COMMITTER_DATE"),
+  exec.unset("GIT_REFLOG_ACTION"),
+  exec.unset("GIT_CHERRY_PICK_HELP"),
+]
+
 type Owner {
   mailbox: Mailbox,
   log: OpenLog,
@@ -112,6 +139,7 @@ fn start_app(app: Setting, root: Path) -> exec.Child {
     output: :pipe,
     error: :inherit,
     folder: root,
+    settings: git_command_variables,
     input_permit: exec.any_input(),
     // If the owner is killed, an editor gets the chance to save its work.
     parent_death_signal: :hup,
