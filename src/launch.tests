@@ -55,6 +55,22 @@ test "a file that fails doesn't stop the others" {
   })
 }
 
+test "a name with U+0085 is one request and one line, but root prints it as it is" {
+  with_machine(() => {
+    (folder, written) = ("/here/a/x\u{85}open /etc", `/here/a/x\0302\0205open /etc`)
+    write_file("{folder}/passwd", "")
+    launch = open("'{folder}/passwd'")
+    expect launch.stdout == "opened\t{copy_of(launch)}\t/here/a\t{written}/passwd\n"
+    expect Editors.opened() == ["1 {written}/passwd"]
+
+    write_file("{folder}/.git", "")
+    waiter = open("--wait '{folder}/brief'")
+    fields = "{copy_of(waiter)}\t{written}\t{written}/brief"
+    expect waiter.stdout == "opened\t{fields}\nclosed\t{fields}\n"
+    expect run_command("root '{folder}/passwd'").stdout == "{folder}\n"
+  })
+}
+
 test "a copy still gets files after just its inbox is removed" {
   with_machine(() => {
     id = copy_of(open("a/x"))

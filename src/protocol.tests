@@ -4,6 +4,13 @@ expect open_line(system.decode_file_name([0xff])) == concat(["open ", [0xff], "\
 expect open_line("/a", Place { line: 12, column: 3 }) == "open /a\t12\t3\n".bytes
 expect open_line("/a\t12\t3") == "open /a\\001112\\00113\n".bytes
 
+expect escape("a\u{2028}b") == `a\0342\0200\0250b`.bytes
+expect escape("a\u{2029}b") == `a\0342\0200\0251b`.bytes
+expect escape("a\u{9b}b") == `a\0302\0233b`.bytes
+expect escape(['a', 226, 194, 133, 'b']) == concat(["a", [226], `\0302\0205b`])
+expect escape("aÅ\u{a0}\u{2027}b") == "aÅ\u{a0}\u{2027}b".bytes
+expect escape(['a', 133, 'b']) == ['a', 133, 'b']
+
 expect parse("opened /a b ") == :opened("/a b ")
 expect parse("closed /a") == :closed("/a")
 expect parse("refused /a b\ttoo large") == :refused("/a b", "too large")
