@@ -12,6 +12,26 @@ pub type Message =
 
 spec fn is_control(byte: u8) -> Bool { byte < 32 or byte == 127 }
 
+// The character that begins at `at`, if it's UTF-8 of up to three bytes. What comes before doesn't
+// matter, since a reader starts afresh after bytes that aren't UTF-8.
+spec fn code_point_at(bytes: [u8], at: Int) -> Int? {
+  match (bytes.get(at), bytes.get(at + 1), bytes.get(at + 2)) {
+    (some(a), _, _) if a < 0x80 => a
+    (some(a), some(b), _) if 0xc2 <= a < 0xe0 and b / 64 == 2 => a % 32 * 64 + b % 64
+    (some(a), some(b), some(c)) if a / 16 == 14 and b / 64 == 2 and c / 64 == 2 => {
+      code = a % 16 * 4096 + b % 64 * 64 + c % 64
+      if code >= 0x800 { code } else { none }
+    }
+    else => none
+  }
+}
+
+// These include every character that Unicode ends a line at.
+spec fn has_control_at(bytes: [u8], at: Int) -> Bool {
+  code_point_at(bytes, at) is some(code)
+    and (code < 0x20 or 0x7f <= code <= 0x9f or code == 0x2028 or code == 0x2029)
+}
+
 // How a name is written.
 spec fn written(bytes: [u8]) -> [u8] {
   last = bytes.last() else return []
@@ -47,7 +67,7 @@ proof fn reads_back(bytes: [u8], rest: [u8]) {
 
 // Writes each control character and backslash in octal, in the form that `printf %b` reads.
 pub fn escape(bytes: [u8]) -> List<u8> {
-  claim every byte in result { not is_control(byte) }
+  claim every at in 0..result.size { not has_control_at(result, at) }
   claim if bytes.all(byte => not is_control(byte) and byte != '\\') { result == bytes }
 
   // The name can be read back, so no two files are written alike.
@@ -87,7 +107,7 @@ pub fn open_line(path: Str, place: Place? = none) -> List<u8> {
   // Whatever a file is called, its request is exactly one line.
   claim result.size > 0 and result[result.size - 1] == '\n'
   claim every at in 0..result.size - 1 {
-    not is_control(result[at]) or result[at] == '\t' and at >= 5 + field(path).size
+    not has_control_at(result, at) or result[at] == '\t' and at >= 5 + field(path).size
   }
 
   // That line asks for this file, and then has this place and nothing more.

@@ -1,3 +1,5 @@
+import codec
+
 expect open_line("/a b/é.c") == "open /a b/é.c\n".bytes
 expect open_line("/a\nopen /b\\") == "open /a\\0012open /b\\0134\n".bytes
 expect open_line(system.decode_file_name([0xff])) == concat(["open ", [0xff], "\n"])
@@ -42,4 +44,40 @@ test "an application can read any name, and is understood when it repeats it" (b
   expect unescape(sent) == bytes
   expect parse(concat(["opened ", sent])) == :opened(name_of(path))
   expect parse(concat(["refused ", sent, "\tno"])) == :refused(name_of(path), "no")
+}
+
+// Control characters, their neighbors and their parts, which may join up into others.
+const pieces: Str =
+  "00 1f 20 5c 61 7f 80 85 9f a0 a8 a9 c2 c3 e2 f0 ff c285 e280 e281 e280a7 e280a8 e280a9 e280aa"
+
+// Goes by characters, as README.md does.
+fn plainly_escaped(bytes: [u8]) -> List<u8> {
+  var escaped = List<u8>(), at = 0
+  while at < bytes.size {
+    (char, size) = bytes.decode_char(at) else ('?', 1)
+    is_escaped = Int(char) is 0..=0x1f | 0x5c | 0x7f..=0x9f | 0x2028 | 0x2029
+    for byte in bytes[at..at + size] {
+      if is_escaped { escaped.extend("\\{Int(byte).to_radix(8, 4)}") } else { escaped.push(byte) }
+    }
+
+    at += size
+  }
+
+  escaped
+}
+
+test "just control characters and backslashes are escaped, whatever is beside them" (
+  picks: List<u8>,
+) {
+  choices = pieces.words().map(hex => codec.from_hex(hex) else panic("it isn't hexadecimal"))
+  bytes = picks.flat_map(pick => copy choices[Int(pick) % choices.size])
+  expect field(system.decode_file_name(bytes)) == plainly_escaped(bytes)
+}
+
+test "that holds for every pair of bytes, alone or after the first of U+2028's" {
+  for pair in 0..1 << 16 {
+    bytes = concat([[0xe2], u16(pair).be_bytes()])
+    expect escape(bytes) == plainly_escaped(bytes)
+      and escape(bytes[1..]) == plainly_escaped(bytes[1..])
+  }
 }
