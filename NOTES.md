@@ -12,7 +12,8 @@ None.
 4. Once I'm told that a copy has my file, no other copy is given that request.
 5. I'm told that my file is closed only when the copy that took it is done with it. If that copy
    crashes, I'm told so, and I'm not left waiting.
-6. No file's name can pose as a second request.
+6. No file's name can pose as a second request, whether lines end at a newline or as Unicode ends
+   them.
 7. Nobody else can make a folder like /tmp into my project.
 8. However much a copy prints, its answers still reach me, and its owner stays small.
 9. One file that crashes the application never keeps my other files from opening. It's one file,

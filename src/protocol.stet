@@ -10,8 +10,6 @@ pub type Message =
   // An older application's answer, which has taken the place for a part of the name.
   | misread(name: Text, place: Place, reason: Text)
 
-spec fn is_control(byte: u8) -> Bool { byte < 32 or byte == 127 }
-
 // The character that begins at `at`, if it's UTF-8 of up to three bytes. What comes before doesn't
 // matter, since a reader starts afresh after bytes that aren't UTF-8.
 spec fn code_point_at(bytes: [u8], at: Int) -> Int? {
@@ -32,21 +30,11 @@ spec fn has_control_at(bytes: [u8], at: Int) -> Bool {
     and (code < 0x20 or 0x7f <= code <= 0x9f or code == 0x2028 or code == 0x2029)
 }
 
-// How a name is written.
-spec fn written(bytes: [u8]) -> [u8] {
-  last = bytes.last() else return []
-  written(bytes[..bytes.size - 1]) + written_byte(last)
+spec fn is_plain(bytes: [u8]) -> Bool {
+  every at, byte in bytes { not has_control_at(bytes, at) and byte != '\\' }
 }
 
-spec fn written_byte(byte: u8) -> [u8] {
-  if is_control(byte) or byte == '\\' {
-    ['\\', '0', u8('0' + byte / 64), u8('0' + byte / 8 % 8), u8('0' + byte % 8)]
-  } else {
-    [byte]
-  }
-}
-
-// How an application reads one, as README.md says.
+// How an application reads a name, as README.md says.
 spec fn read_back(line: [u8]) -> [u8] {
   first = line.first() else return []
   if first == '\\' and line.size >= 5 and line[1] == '0' {
@@ -56,32 +44,61 @@ spec fn read_back(line: [u8]) -> [u8] {
   }
 }
 
-proof fn reads_back(bytes: [u8], rest: [u8]) {
-  claim read_back(written(bytes) + rest) == bytes + read_back(rest)
+spec fn has_whole_escapes(line: [u8]) -> Bool {
+  every at, byte in line { byte != '\\' or at + 5 <= line.size }
+}
 
-  if bytes.last() is some(last) {
-    reads_back(bytes[..bytes.size - 1], written_byte(last) + rest)
-    prove read_back(written_byte(last) + rest) == [last] + read_back(rest)
+proof fn reads_in_parts(start: [u8], rest: [u8]) {
+  require has_whole_escapes(start)
+  claim read_back(start + rest) == read_back(start) + read_back(rest)
+
+  if start.size > 0 {
+    size = if start[0] == '\\' and start[1] == '0' { 5 } else { 1 }
+    reads_in_parts(start[size..], rest)
+    prove (start + rest)[size..] == start[size..] + rest
   }
 }
 
-// Writes each control character and backslash in octal, in the form that `printf %b` reads.
+// Returns the size of the control character that these bytes begin with, or else 0.
+fn control_size(bytes: [u8]) -> Int {
+  claim (result > 0) == has_control_at(bytes, 0)
+
+  match bytes {
+    [0..=0x1f | 0x7f, ..] => 1
+    [0xc2, 0x80..=0x9f, ..] => 2        // U+0080 to U+009F
+    [0xe2, 0x80, 0xa8 | 0xa9, ..] => 3  // U+2028 and U+2029
+    else => 0
+  }
+}
+
+// Writes each byte of a control character or a backslash in octal, in the form that `printf %b`
+// reads.
 pub fn escape(bytes: [u8]) -> List<u8> {
   claim every at in 0..result.size { not has_control_at(result, at) }
-  claim if bytes.all(byte => not is_control(byte) and byte != '\\') { result == bytes }
+  claim if is_plain(bytes) { result == bytes }
 
   // The name can be read back, so no two files are written alike.
-  claim read_back(result) == bytes by { reads_back(bytes, []) }
+  claim read_back(result) == bytes
 
-  var escaped = List<u8>()
+  var escaped = List<u8>(), control_end = 0
   for at, byte in bytes {
-    invariant escaped == written(bytes[..at])
+    invariant has_whole_escapes(escaped) and read_back(escaped) == bytes[..at]
+    invariant if is_plain(bytes) { escaped == bytes[..at] and control_end <= at }
 
-    if byte < ' ' or byte == 127 or byte == '\\' {
+    // No control character has been written, and the bytes that are left can't complete one.
+    invariant every done in 0..escaped.size { not has_control_at(escaped + bytes[at..], done) }
+
+    spec before = escaped
+    prove has_control_at(bytes[at..], 0) == has_control_at(bytes, at)
+    control_end = max(control_end, at + control_size(bytes[at..]))
+    if at < control_end or byte == '\\' {
       escaped.extend(['\\', '0', '0' + byte / 64, '0' + byte / 8 % 8, '0' + byte % 8])
     } else {
       escaped.push(byte)
     }
+
+    proof reads_in_parts(before, escaped[before.size..])
+    prove read_back(escaped[before.size..]) == [byte]
   }
 
   escaped
