@@ -55,7 +55,6 @@ proof fn reads_in_parts(start: [u8], rest: [u8]) {
   if start.size > 0 {
     size = if start[0] == '\\' and start[1] == '0' { 5 } else { 1 }
     reads_in_parts(start[size..], rest)
-    prove (start + rest)[size..] == start[size..] + rest
   }
 }
 
@@ -89,7 +88,6 @@ pub fn escape(bytes: [u8]) -> List<u8> {
     invariant every done in 0..escaped.size { not has_control_at(escaped + bytes[at..], done) }
 
     spec before = escaped
-    prove has_control_at(bytes[at..], 0) == has_control_at(bytes, at)
     control_end = max(control_end, at + control_size(bytes[at..]))
     if at < control_end or byte == '\\' {
       escaped.extend(['\\', '0', '0' + byte / 64, '0' + byte / 8 % 8, '0' + byte % 8])
@@ -98,7 +96,6 @@ pub fn escape(bytes: [u8]) -> List<u8> {
     }
 
     proof reads_in_parts(before, escaped[before.size..])
-    prove read_back(escaped[before.size..]) == [byte]
   }
 
   escaped
