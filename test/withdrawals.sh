@@ -1,0 +1,77 @@
+#!/bin/bash
+# Files that a launch has taken back aren't sent, unless they were on their way.
+set -Eeu -o pipefail
+trap 'echo "line $LINENO failed: $BASH_COMMAND"' ERR
+
+top=$(pwd -P)
+export HANDOFF_DIR=$top/mailboxes
+
+# Reads a line at a time, notes it in its project, and takes 2 ms or more over it.
+cat > editor <<'END'
+#!/bin/bash
+echo $$ >> copies
+while IFS= read -r -t 50 line; do
+  echo "$line" >> seen
+  sleep 0.002
+  echo "opened ${line#open }"
+done
+END
+chmod +x editor
+
+# Stops the editors that are still running. An id may have been reused, so their folder is checked.
+stop_editors() {
+  for id in $(cat "$top"/*/copies 2> /dev/null); do
+    if [[ $(readlink "/proc/$id/cwd") == "$top"/* ]]; then kill "$id" 2> /dev/null || true; fi
+  done
+}
+trap stop_editors EXIT
+
+new_project() {
+  mkdir -p "$top/$1/.git"
+  cd "$top/$1"
+}
+
+wait_for() {
+  for _ in $(seq 400); do
+    if "$@"; then return; fi
+    sleep 0.05
+  done
+  return 1
+}
+
+open() { timeout 50 "$PROGRAM" open --app "$top/editor" "$@"; }
+
+# start_large PROJECT OPTION... launches 10,000 files whose paths have 100 bytes, and sets $launch.
+start_large() {
+  new_project "$1"
+  form=%0$((${#PWD} < 94 ? 99 - ${#PWD} : 5))g
+  env --default-signal "$PROGRAM" open --app "$top/editor" "${@:2}" $(seq -f "$form" 10000) \
+    > out 2> err &
+  launch=$!
+  wait_for test -s seen
+}
+
+# The next launch doesn't wait behind them. The copy has read just the first few, and those whole.
+expect_stopped() {
+  open next > /dev/null
+  count=$(wc -l < seen)
+  test "$count" -lt 3000
+  diff seen <(seq -f "open $PWD/$form" $((count - 1)); echo "open $PWD/next")
+}
+
+# exits_with CODE PROCESS
+exits_with() {
+  local code=0
+  wait "$2" || code=$?
+  test $code = "$1"
+}
+
+start_large interrupted
+sleep 1
+kill -INT $launch
+exits_with 130 $launch
+expect_stopped
+
+start_large late --timeout 1s
+exits_with 1 $launch
+expect_stopped
