@@ -611,6 +611,76 @@ test "a launch that's killed while it waits for a copy leaves nothing to open la
   })
 }
 
+// What becomes of a launch after a second.
+table Fate  | options: Str {
+  stays     | ""
+  killed    | ""
+  times_out | "--timeout 1s"
+}
+
+// With lines of nearly 4 KB, these take less than a second, fit in a pipe, and far overflow one.
+table Load | count: Int {
+  light    | 2
+  medium   | 15
+  heavy    | 80
+}
+
+type Crowd = List<(Load, Fate)> where 1 <= it.size <= 3
+
+fn check_withdrawals(crowd: [(Load, Fate)], after_crash: Bool) {
+  Editors.slow_down()
+  deep = "/here/a" + "/{"d".repeat(250)}".repeat(15)
+  write_file("{deep}/x", "")
+  main_host().run_function(() => file_details.make_symlink(system.any_path(deep), "deep") catch e {
+    panic("{e}")
+  })
+
+  if after_crash { _ = start_command("open --app editor a/flaky") }
+  wait(20ms)
+
+  var launches = List<HostProcess>()
+  for number, (load, fate) in crowd {
+    files = List.filled_by(load.count, at => "deep/{number}-{at}")
+    launches.push(start_command("open --app editor {fate.options} {files.join(" ")}"))
+    wait(20ms)
+  }
+
+  wait(1s)
+  for number, (_, fate) in crowd {
+    if fate is :killed { launches[number].signal(:kill) }
+  }
+
+  wait(1s)
+  read_in_time = Editors.opened().size
+  expect open("a/quit").exit_code == 0 and open("a/next").exit_code == 0
+
+  // Each launch's files are read whole, once and in order, and none is missing unless it has gone.
+  lines = Editors.opened().filter(line => not line.ends_with("/flaky"))
+  copy_number = if after_crash { 2 } else { 1 }
+  var expected = List<Text>()
+  for number, (load, fate) in crowd {
+    start = "{copy_number} {deep}/{number}-"
+    count = if fate is :stays { load.count } else { lines.count(line => line.starts_with(start)) }
+    expected.append(List.filled_by(count, at => "{start}{at}"))
+
+    // A second after it has gone, those that are still to come are within 128 KiB of what's read.
+    late = Editors.opened()[read_in_time..]
+    if fate is not :stays and late.find_last_where(line => line.starts_with(start)) is some(last) {
+      expect late[..last + 1].sum(line => line.size + "open".size) <= 128 << 10
+    }
+  }
+
+  expect lines == expected + ["{copy_number} /here/a/quit", "{copy_number + 1} /here/a/next"]
+}
+
+test "however launches end, no more of their files are sent, and the rest keep their order" (
+  crowd: Crowd,
+  after_crash: Bool,
+) {
+  set_time_limit(120s)
+  with_machine(() => check_withdrawals(crowd, after_crash))
+}
+
 test "--timeout limits the wait for acceptance, and not the wait for a close" {
   with_machine(() => {
     expect open("--wait --timeout 2s a/brief").exit_code == 0

@@ -4,6 +4,7 @@ import io
 import tasks
 import unix { Process, ProcessControl }
 import server/scenarios { main_host }
+import ./lines { Lines }
 import ./mailbox { Mailbox, Posted }
 import ./main
 import ./places { Target }
@@ -12,6 +13,8 @@ import ./places { Target }
 pub shared port Editors = Journal {
   set_style,
   style,
+  slow_down,
+  is_slow,
   start,
   open,
   crash,
@@ -26,6 +29,7 @@ pub shared port Editors = Journal {
 
 pub type Journal {
   chosen_style: Style? = none,
+  is_slowed: Bool = false,
   start_count: Int = 0,
   running_count: Int = 0,
   peak: Int = 0,
@@ -38,6 +42,8 @@ pub type Journal {
 
 fn Journal.set_style(edit self, style: Style) { @chosen_style = style }
 fn Journal.style(self) -> Style? { @chosen_style }
+fn Journal.slow_down(edit self) { @is_slowed = true }
+fn Journal.is_slow(self) -> Bool { @is_slowed }
 
 fn Journal.start(edit self) -> Int {
   @start_count += 1
@@ -104,8 +110,27 @@ fn edit_in_style(number: Int, style: Style) -> u8 {
   9
 }
 
+// Hardly reads ahead, and takes 100 ms over each file. The first copy crashes at "flaky".
+fn edit_slowly(number: Int) -> u8 {
+  var input = Lines.new()
+  while Stdin.read(1024) is :ok(bytes) {
+    for line in input.add(bytes) {
+      path = line.utf8_lossy().trim_prefix("open ")
+      Editors.open(number, Process.pid(), path)
+      _ = tasks.sleep(100ms)
+      if number == 1 and path.ends_with("/flaky") { return 3 }
+
+      io.write_stdout("opened {path}\n")
+      if path.ends_with("/quit") { return 0 }
+    }
+  }
+
+  0
+}
+
 // A file's name tells this editor what to do with it.
 fn edit_files(number: Int) -> u8 {
+  if Editors.is_slow() { return edit_slowly(number) }
   if Editors.style() is some(style) { return edit_in_style(number, style) }
 
   var input = io.stdin()
