@@ -27,6 +27,7 @@ None.
 14. An address is an address even beside a folder named `file:`. With `./` before it, it's a
     relative path.
 15. My copy never inherits a git command's index, repository or author.
+16. A file that I've taken back isn't sent to any copy, unless it was already on its way.
 
 ## Other rules that a user would notice
 - The owner is a background process, so the first launch's `--wait` returns when its file is closed.
@@ -93,8 +94,8 @@ None.
   started twelve in all. Otherwise it starts as many as it takes, so long as they answer.
 - `handoff own` exits with 3 if the project already has an owner. That neither counts as a failure
   nor ends a row of them.
-- A launch that's killed or times out withdraws its request, but a copy that has been sent the file
-  may still open it.
+- While an owner can't read its inbox, or tell whether a launch is still there, it holds back all
+  the files that aren't on their way yet.
 - A copy that opens a file and dies before its answer is saved hasn't accepted it, so the next copy
   opens it again.
 - SIGTERM, SIGINT or SIGHUP to an owner is passed on to its copy. The project stays that copy's

@@ -1,5 +1,5 @@
 // The process that holds a project's lock, runs the application and feeds it the inbox.
-import children
+import children { Children }
 import error
 import exec
 import sockets
@@ -22,6 +22,10 @@ const round_interval = 1s
 // How long a copy's output is read after it has exited. A program that it started may keep that
 // open for days, and the project has to pass to a successor long before then.
 const last_output_wait = 200ms
+
+// A line that's on its way to the copy can't be taken back, so there may be 128 KiB of them at
+// most. That's this queue, the pipe's 64 KiB, and one line of up to 21 KiB that's waiting for room.
+const max_queued_bytes = 32 << 10
 
 // The exit code of an owner that didn't get the lock, and so has neither worked nor failed.
 pub const gave_way_code = 3
@@ -64,7 +68,9 @@ type Owner {
   tabs: Tabs,
   // The requests in the inbox that have been read.
   known: Set<Text> = Set(),
-  // The lines that haven't been handed to the application yet.
+  // Those whose launches were there at the latest look, or none if the disk failed to say.
+  awaited: Set<Text>? = none,
+  // A line that's waiting for room in the application's queue.
   unsent: List<u8> = [],
   unsaved: Map<Ticket, Answer> = Map(),
   // Whether this copy has accepted or refused any file.
@@ -168,15 +174,12 @@ fn Owner.serve(edit self, take child: exec.Child, signals: sockets.SignalQueue) 
   claim (Owner.save_blame called) != (result is :exited(0) and @has_answered)
 
   copy_id = Exec.pid(child)
-  var running = children.Children<Int>.new(system.no_limit)
+  var running = Children<Int>.new(max_queued_bytes)
   _ = running.add(app_key, :started(child), stop: exec.StopOptions { read_after: last_output_wait })
   var output = Lines.new()
 
   loop {
-    @offer_files()
-
-    // If the application has closed its input, these requests stay in the inbox for the next copy.
-    _ = running.send(app_key, replace(edit @unsent, []))
+    @offer_files(edit running)
     (_, is_watching, signal) =
       tasks.race(() => running.wait(), () => @doorbell.wait(), () => signals.next(round_interval))
     if not is_watching { @doorbell = Doorbell.polling() }
@@ -297,11 +300,15 @@ fn Owner.read_inbox(edit self) -> List<Text> {
     every name in @known { names.has(name) }
   }
 
+  // What an earlier round saw of the launches never passes for this round's.
+  claim if @awaited is some(awaited) { last Owner.find_awaited returned awaited }
+
   // A failure is reported, and so is tried again.
   claim if result.is_empty() {
-    Mailbox.request_names never failed and Owner.take_up never failed
+    Mailbox.request_names never failed and Owner.take_up never failed and @awaited is not none
   }
 
+  @awaited = none
   names = @mailbox.request_names() catch e { return ["{e}"] }
   listed = Set.of(names)
   @known.retain(name => listed.has(name))
@@ -320,14 +327,33 @@ fn Owner.read_inbox(edit self) -> List<Text> {
       (old @known).has(other) or Owner.take_up(name: other) called
     }
 
-    if @known.has(name) {
-      _ = @mailbox.keep_if_awaited(name) catch e { failures.push("{e}") }
-    } else {
+    if not @known.has(name) {
       @take_up(name) catch e { failures.push("{e}") }
     }
   }
 
+  @awaited = @find_awaited() catch e { return failures + ["{e}"] }
   failures
+}
+
+// Returns the known requests whose launches are still there, and removes the rest from the inbox.
+fn Owner.find_awaited(self) -> Set<Text> {
+  claim if succeeds {
+    every name in result { Mailbox.keep_if_awaited(name: name) returned true }
+  }
+
+  claim if succeeds {
+    every name in @known {
+      result.has(name) or Mailbox.keep_if_awaited(name: name) returned false
+    }
+  }
+
+  var awaited = Set<Text>()
+  for name in @known {
+    if @mailbox.keep_if_awaited(name) { awaited.add(name) }
+  }
+
+  awaited
 }
 
 // Keeps a round's failures, and logs them unless the last round had the same.
@@ -395,14 +421,27 @@ fn Owner.take_up(edit self, name: Str) {
   }
 }
 
-fn Owner.offer_files(edit self) {
-  // It offers just what the backlog lets through, until that has no more.
+// Offers files for as long as the application's queue has room. The rest stay in the backlog, where
+// their launches can still take them back.
+fn Owner.offer_files(edit self, edit running: Children<Int>) {
+  // It offers just what the backlog lets through, until that has no more or the queue is full.
   claim before Owner.offer(_, entry) { last Backlog.next returned some(ready) and ready == entry }
-  claim Owner.offer.calls.size == Backlog.next.calls.size - 1
-  claim last Backlog.next returned none
+  claim Owner.offer.calls.size
+    == Backlog.next.calls.size - (if Backlog.next returned none { 1 } else { 0 })
+  claim @awaited is none or last Backlog.next returned none or last Children.send returned :full
+
+  // It goes by the latest look at the inbox, and offers nothing if that failed.
+  claim before Backlog.next(_, awaited, _) { old @awaited == awaited }
 
   now = Clock.monotonic()
-  while @backlog.next(@known, now) is some(entry) { @offer(entry) }
+
+  // If the application has closed its input, these requests stay in the inbox for the next copy.
+  while running.send(app_key, @unsent) is not :full {
+    @unsent.clear()
+    awaited = @awaited else return
+    entry = @backlog.next(awaited, now) else return
+    @offer(entry)
+  }
 }
 
 fn Owner.offer(edit self, entry: Entry) {

@@ -318,6 +318,31 @@ test "a full disk doesn't end the application, and its answers are saved once th
   })
 }
 
+test "an owner that can't tell whether a launch is still there holds its files until it can" {
+  with_machine(() => {
+    Editors.slow_down()
+    posted = post_targets(List.filled_by(80, at => Target { path: "/{at}".pad_end(4000, 'x') }))
+    _ = start_command(own_a)
+    wait(1s)
+
+    has_gone = each(true, false)
+    if has_gone {
+      expect main_host().run_function(() => FileControl.flock(posted.lock.file, :unlock)) is :done
+    }
+
+    inbox = main_host().run_function(() => mailbox_of_a().inbox().display())
+    hidden = each(copy inbox, "{inbox}/{posted.name}")
+    main_host().edit_disk(disk => disk.denied = [hidden])
+    wait(20s)
+    on_their_way = Editors.opened().size
+    expect on_their_way <= 10 + (128 << 10) / 4000
+
+    main_host().edit_disk(disk => disk.denied = [])
+    wait(20s)
+    expect Editors.opened().size == if has_gone { on_their_way } else { 80 }
+  })
+}
+
 test "a launch that tidies up while the next owner reads doesn't get its file opened again" {
   with_machine(() => {
     posted = post(["quit"])
