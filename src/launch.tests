@@ -696,6 +696,26 @@ test "--timeout limits the wait for acceptance, and not the wait for a close" {
   })
 }
 
+test "with --wait, files that time out are withdrawn, and the launch waits for its others" {
+  with_machine(() => {
+    Editors.slow_down()
+    second = each("never", "slow")
+    launch = start_command("open --app editor --wait --timeout 1s a/flaky a/{second} a/b")
+    wait(4s)
+    id = copy_of(open("--timeout 5s a/c"))
+    expect launch.exit_code() is none
+
+    expect open("a/quit").exit_code == 0 and launch.wait_for_exit(1s) == 1
+    expect Editors.opened()
+      == ["1 /here/a/flaky"] + ["flaky", second, "c", "quit"].map(name => "2 /here/a/{name}")
+
+    fields = "{id}\t/here/a\t/here/a/flaky"
+    reason = "no copy took it in 1s, though one still may"
+    expect launch.stdout() == "opened\t{fields}\nclosed\t{fields}\n"
+    expect launch.stderr() == "handoff: /here/a/{second}: {reason}\nhandoff: /here/a/b: {reason}\n"
+  })
+}
+
 test "--timeout holds while an owner is stuck sweeping the drafts, and counts that time" {
   with_machine(() => {
     _owner = lock_a()

@@ -111,14 +111,16 @@ fn edit_in_style(number: Int, style: Style) -> u8 {
 }
 
 // Hardly reads ahead, and takes 100 ms over each file. The first copy crashes at "flaky".
+// "slow" takes three seconds, and "never" isn't answered.
 fn edit_slowly(number: Int) -> u8 {
   var input = Lines.new()
   while Stdin.read(1024) is :ok(bytes) {
     for line in input.add(bytes) {
       path = line.utf8_lossy().trim_prefix("open ")
       Editors.open(number, Process.pid(), path)
-      _ = tasks.sleep(100ms)
+      _ = tasks.sleep(if path.ends_with("/slow") { 3s } else { 100ms })
       if number == 1 and path.ends_with("/flaky") { return 3 }
+      if path.ends_with("/never") { continue }
 
       io.write_stdout("opened {path}\n")
       if path.ends_with("/quit") { return 0 }

@@ -46,9 +46,8 @@ start_large() {
   new_project "$1"
   form=%0$((${#PWD} < 94 ? 99 - ${#PWD} : 5))g
   env --default-signal "$PROGRAM" open --app "$top/editor" "${@:2}" $(seq -f "$form" 10000) \
-    > out 2> err &
+    > out 2> err 3<&- &
   launch=$!
-  wait_for test -s seen
 }
 
 # The next launch doesn't wait behind them. The copy has read just the first few, and those whole.
@@ -67,6 +66,7 @@ exits_with() {
 }
 
 start_large interrupted
+wait_for test -s seen
 sleep 1
 kill -INT $launch
 exits_with 130 $launch
@@ -75,3 +75,18 @@ expect_stopped
 start_large late --timeout 1s
 exits_with 1 $launch
 expect_stopped
+
+start_large waiting --wait --timeout 1s
+wait_for test -s err
+expect_stopped
+kill "$(< copies)"
+exits_with 1 $launch
+
+# The files are taken back even if the launch can't finish its messages about them.
+mkdir "$top/unread"
+mkfifo "$top/unread/err"
+exec 3<> "$top/unread/err"
+start_large unread --timeout 1s
+read -r -t 50 <&3
+expect_stopped
+kill $launch
