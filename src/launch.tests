@@ -616,6 +616,7 @@ table Fate  | options: Str {
   stays     | ""
   killed    | ""
   times_out | "--timeout 1s"
+  lingers   | "--timeout 1s --wait"
 }
 
 // With lines of nearly 4 KB, these take less than a second, fit in a pipe, and far overflow one.
@@ -652,7 +653,17 @@ fn check_withdrawals(crowd: [(Load, Fate)], after_crash: Bool) {
 
   wait(1s)
   read_in_time = Editors.opened().size
+
+  // Those that wait for a close are kept from seeing it, so that the next owner finds them there.
+  waiters = launches.filter(launch => launch.words().has("--wait"))
+  for waiter in waiters { waiter.signal(:stop) }
   expect open("a/quit").exit_code == 0 and open("a/next").exit_code == 0
+  for waiter in waiters {
+    opened = waiter.stdout()
+    waiter.signal(:cont)
+    expect waiter.wait_for_exit(1s) == if waiter.stderr() == "" { 0 } else { 1 }
+    expect waiter.stdout() == opened + opened.replace("opened\t", "closed\t")
+  }
 
   // Each launch's files are read whole, once and in order, and none is missing unless it has gone.
   lines = Editors.opened().filter(line => not line.ends_with("/flaky"))
@@ -679,6 +690,13 @@ test "however launches end, no more of their files are sent, and the rest keep t
 ) {
   set_time_limit(120s)
   with_machine(() => check_withdrawals(crowd, after_crash))
+}
+
+test "that holds for each way that a large launch can end, with another behind it" {
+  set_time_limit(120s)
+  with_machine(() => {
+    check_withdrawals([(:heavy, each(Fate.all)), (:medium, :stays)], after_crash: each(false, true))
+  })
 }
 
 test "--timeout limits the wait for acceptance, and not the wait for a close" {
