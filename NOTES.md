@@ -84,7 +84,7 @@ None.
   its failure is one of a file's three only if that file had already waited through another.
 - When a file fails for ending three copies, so does every request for it that's waiting, at any
   place. A later request starts afresh.
-- After a crash, a file that's never answered holds up the rest while its launch waits, and for five
+- After a crash, a file that's never answered holds up the rest until it's withdrawn, and for five
   seconds more. A withdrawn file that takes longer than that to crash can take later files with it.
 - A launch gives up on a project when twelve owners in a row that it started have failed or have
   answered nothing. It's three if none could note a copy's failure, as when the application can't be
@@ -94,6 +94,9 @@ None.
   started twelve in all. Otherwise it starts as many as it takes, so long as they answer.
 - `handoff own` exits with 3 if the project already has an owner. That neither counts as a failure
   nor ends a row of them.
+- With `--wait`, a launch doesn't wait for a file that timed out, even if the copy accepts it later.
+  If it can't write to the mailbox to withdraw such files, it says so and exits with 1 at once, which
+  withdraws them too.
 - While an owner can't read its inbox, or tell whether a launch is still there, it holds back all
   the files that aren't on their way yet.
 - A copy that opens a file and dies before its answer is saved hasn't accepted it, so the next copy

@@ -9,7 +9,7 @@ import ./mailbox { Entry, Strikes, Ticket }
 // A file fails when it has been the only unanswered one in this many copies that failed.
 pub const max_strikes = 3
 
-// How long a file that's sent alone still holds up the rest after its launch has gone. It may yet
+// How long a file that's sent alone still holds up the rest after it's been withdrawn. It may yet
 // end the copy, but if it's never answered, the user has to have a way to get past it.
 const withdrawn_wait = 5s
 
@@ -19,7 +19,7 @@ pub type Backlog {
   // Those that the copy has been sent, and hasn't answered.
   sent: Map<Ticket, Entry>,
   is_careful: Bool = false,
-  // When the files that hold up the rest were found to have no launch.
+  // When the files that hold up the rest were found to be withdrawn.
   withdrawn_at: MonotonicTime? = none,
 }
   claim @is_careful or every entry in @held { entry.strikes is none }
@@ -45,15 +45,15 @@ spec fn still_awaited(entries: [Entry], awaited: Set<Text>) -> [Entry] {
   entries.filter(entry => awaited.has(entry.ticket.request))
 }
 
-// Returns a file to send now, if there is one. `awaited` has the requests that still have a launch.
+// Returns a file to send now, if there is one. `awaited` has the requests that are still wanted.
 pub fn Backlog.next(edit self, awaited: Set<Text>, now: MonotonicTime) -> Entry? {
-  // Files go in order and once each, and none is dropped while its launch is there.
+  // Files go in order and once each, and none is dropped while its launch wants it.
   claim still_awaited((old @held).into_list(), awaited)
     == (if result is some(entry) { [entry] } else { [] })
       + still_awaited(@held.into_list(), awaited)
 
   // A file that has waited through a failure never shares a copy with another unanswered one, while
-  // the launch of the one that was sent first is there.
+  // the one that was sent first is still wanted.
   claim if result is some(entry) {
     @sent.get(entry.ticket) == entry and every ticket, earlier in old @sent {
       not awaited.has(ticket.request) or entry.strikes is none and earlier.strikes is none

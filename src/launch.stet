@@ -97,6 +97,10 @@ fn hand_over(options: Options, root: Str, targets: [Target], addresses: [Text]) 
     every index in 0..targets.size { Handover.report_close(index: index) returned true }
   }
 
+  // Files that it has given up on are taken back before it says so. If that fails, it leaves.
+  claim before Handover.report_answers(_, ending) { ending is :answered or Posted.take_back called }
+  claim before Handover.report_close(_, _) { Posted.take_back never failed }
+
   (handover, began) = {
     mailbox = Mailbox.open(options.home, options.app, root)
     now = Clock.monotonic()
@@ -107,9 +111,20 @@ fn hand_over(options: Options, root: Str, targets: [Target], addresses: [Text]) 
     fail e
   }
 
-  taken = handover.report_answers(handover.await_answers(began))
+  ending = handover.await_answers(began)
+  var trouble: io.Error? = none
+  if ending is not :answered {
+    handover.posted.take_back() catch e { trouble = e }
+  }
+
+  taken = handover.report_answers(ending)
   var is_ok = taken.size == targets.size
-  if options.waits_for_close {
+  if options.waits_for_close and not taken.is_empty() {
+    // Leaving is the only other way to take them back.
+    if trouble is some(e) {
+      fail error.other("stopped waiting, to withdraw the files that failed: {e}")
+    }
+
     for index in taken {
       if not handover.report_close(index) { is_ok = false }
     }

@@ -734,6 +734,41 @@ test "with --wait, files that time out are withdrawn, and the launch waits for i
   })
 }
 
+test "a launch that has timed out with --wait is still told if its owner is killed" {
+  with_machine(() => {
+    _first = post(["y"])
+    owner = start_command("own --app /bin/editor /here/a")
+    launch = start_waiting("--timeout 1s a/x a/unanswered")
+    launch.signal(:stop)
+    owner.signal(:kill)
+    expect open("a/z").exit_code == 0
+
+    launch.signal(:cont)
+    expect launch.wait_for_exit(1s) == 1 and launch.stderr().ends_with("without closing it\n")
+  })
+}
+
+test "files are taken back even on a full disk, and if that fails otherwise, the launch leaves" {
+  with_machine(() => {
+    Editors.slow_down()
+    (option, is_denied) = (each("", "--wait"), each(false, true))
+    launch = start_command("open --app editor {option} --timeout 1s a/flaky a/slow a/b")
+    wait(800ms)
+    mark = main_host().run_function(() => {
+      box = mailbox_of_a()
+      names = box.request_names() catch e { panic("{e}") }
+      "{box.inbox().display()}/{names[0]}/too-late"
+    })
+
+    main_host()
+      .edit_disk(disk => if is_denied { disk.denied = [mark] } else { disk.free_bytes = 0 })
+    expect (launch.wait_for_exit(10s) is none) == (option == "--wait" and not is_denied)
+    expect launch.stderr().contains("stopped waiting") == (option == "--wait" and is_denied)
+    wait(10s)
+    expect launch.stdout().ends_with("/flaky\n") and Editors.opened().last() == "2 /here/a/slow"
+  })
+}
+
 test "--timeout holds while an owner is stuck sweeping the drafts, and counts that time" {
   with_machine(() => {
     _owner = lock_a()

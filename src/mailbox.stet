@@ -8,6 +8,7 @@
 //     inbox/NAME/places    the lines and columns, if any path has them
 //     inbox/NAME/0, 1, …   the latest answer for each path
 //     inbox/NAME/strikes   there once a copy has failed while the request was waiting
+//     inbox/NAME/too-late  there once the launch has taken back the paths that have no answer
 //
 // The inbox belongs to the project and not to a process, so what one owner leaves unanswered is
 // already where the next will look. The system drops a lock when its process ends, so none goes
@@ -168,6 +169,15 @@ pub fn Posted.answer(self, index: Int) -> Answer? {
   answer
 }
 
+// Takes back the files that have no answer. The request stays, so that those that were accepted can
+// still be closed. An owner from an earlier release doesn't notice. The mark is empty, so that it
+// fits on a full disk.
+pub fn Posted.take_back(self) { @folder.save("too-late", [], durable: false) }
+
+// Ask this before `keep_if_awaited`. A launch that's leaving removes its mark, but only after it
+// has dropped its lock.
+pub fn Mailbox.is_taken_back(self, name: Str) -> Bool { @folder.exists("inbox/{name}/too-late") }
+
 // Whether an owner has noted that its copy failed while this request was waiting.
 pub fn Posted.has_met_failure(self) -> Bool { @folder.exists("strikes") }
 
@@ -243,11 +253,17 @@ pub fn Mailbox.keep_if_awaited(self, name: Str) -> Bool {
   is_awaited
 }
 
-// Returns a request's files and their answers so far, or none if its launch has gone.
+// Returns a request's files and their answers so far, or none if its launch has gone. Those that
+// have been taken back are left out.
 pub fn Mailbox.read_request(self, name: Str) -> List<Entry>? {
   // The entries count only if the launch was still there after they had been read.
   claim if succeeds and result is some(entries) {
-    last Mailbox.read_entries(_, asked) returned found and asked == name and found == entries
+    last Mailbox.read_entries(_, asked) returned found
+      and last Mailbox.is_taken_back(_, checked) returned is_taken_back
+      and asked == name
+      and checked == name
+      and entries
+        == if is_taken_back { found.filter(entry => entry.answer is not none) } else { found }
   }
 
   claim if succeeds and result is not none {
@@ -259,7 +275,10 @@ pub fn Mailbox.read_request(self, name: Str) -> List<Entry>? {
   // A request is passed over only if its launch has gone.
   claim if succeeds and result is none { Mailbox.keep_if_awaited(name: name) returned false }
 
-  entries = @read_entries(name) catch e {
+  entries = {
+    found = @read_entries(name)
+    if @is_taken_back(name) { found.filter(entry => entry.answer is not none) } else { found }
+  } catch e {
     if @keep_if_awaited(name) { fail e }
     return none
   }

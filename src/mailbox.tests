@@ -57,6 +57,16 @@ test "a late answer doesn't bring back a request that was withdrawn" {
   expect project().request_names() == [] and project().read_request(ticket.request) is none
 }
 
+test "taking files back leaves out those with no answer, and an earlier release sees no change" {
+  posted = project().post(plain(["/project/a", "/project/b"]))
+  project().save_answer(Ticket { request: posted.name, index: 1 }, accepted)
+  before = project().read_entries(posted.name)
+  posted.take_back()
+
+  expect project().read_request(posted.name) == [before[1]]
+  expect project().read_entries(posted.name) == before and project().keep_if_awaited(posted.name)
+}
+
 test "a draft that was left behind is swept" {
   io.make_folders("{project().path}/drafts/left")
   project().sweep_drafts()

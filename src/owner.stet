@@ -68,7 +68,7 @@ type Owner {
   tabs: Tabs,
   // The requests in the inbox that have been read.
   known: Set<Text> = Set(),
-  // Those whose launches were there at the latest look, or none if the disk failed to say.
+  // Those whose launches wanted their files at the latest look, or none if the disk failed to say.
   awaited: Set<Text>? = none,
   // A line that's waiting for room in the application's queue.
   unsent: List<u8> = [],
@@ -336,21 +336,28 @@ fn Owner.read_inbox(edit self) -> List<Text> {
   failures
 }
 
-// Returns the known requests whose launches are still there, and removes the rest from the inbox.
+// Returns the known requests whose launches still want their files opened. Those whose launches
+// have gone are removed from the inbox.
 fn Owner.find_awaited(self) -> Set<Text> {
   claim if succeeds {
-    every name in result { Mailbox.keep_if_awaited(name: name) returned true }
+    every name in result {
+      Mailbox.keep_if_awaited(name: name) returned true
+        and Mailbox.is_taken_back(name: name) returned false
+    }
   }
 
   claim if succeeds {
     every name in @known {
-      result.has(name) or Mailbox.keep_if_awaited(name: name) returned false
+      result.has(name)
+        or Mailbox.keep_if_awaited(name: name) returned false
+        or Mailbox.is_taken_back(name: name) returned true
     }
   }
 
   var awaited = Set<Text>()
   for name in @known {
-    if @mailbox.keep_if_awaited(name) { awaited.add(name) }
+    is_taken_back = @mailbox.is_taken_back(name)
+    if @mailbox.keep_if_awaited(name) and not is_taken_back { awaited.add(name) }
   }
 
   awaited

@@ -26,6 +26,14 @@ test "an owner with nothing to open starts no application" {
   })
 }
 
+test "nor does one whose files have all been taken back" {
+  with_machine(() => {
+    posted = post(["x"])
+    main_host().run_function(() => posted.take_back() catch e { panic("{e}") })
+    expect run_command(own_a).exit_code == 1 and Editors.starts() == 0
+  })
+}
+
 test "an owner feeds the application, and writes down what it says" {
   with_machine(() => {
     first = post(["x", "huge"])
