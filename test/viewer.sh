@@ -39,3 +39,26 @@ new_project placed
 touch "$latin"
 expect_opened C.UTF-8 "$latin:12:3"
 grep -qaF "showing $PWD/$latin at line 12, column 3" "$HANDOFF_DIR"/*/log
+
+# Any byte may end a name, and any may come before a place or an escape. In Big5, a character's
+# second byte can be a backslash.
+locales=(C C.UTF-8)
+mkdir "$top/locales"
+export LOCPATH=$top/locales:/usr/lib/locale
+if localedef -i C -f BIG5 "$top/locales/big5" 2> /dev/null; then locales+=(big5); fi
+
+for locale in "${locales[@]}"; do
+  new_project "in-$locale"
+  arguments=()
+  for code in $(seq 46) $(seq 48 255); do
+    printf -v byte %b "\\0$(printf %o "$code")"
+    touch "a$byte"
+    arguments+=("a$byte")
+    if ((code >= 128 && code % 16 == 2)); then
+      touch "$byte\\"
+      arguments+=("$byte\\" "a$byte:12:3")
+    fi
+  done
+
+  expect_opened "$locale" "${arguments[@]}"
+done
