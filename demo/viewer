@@ -1,5 +1,10 @@
 #!/bin/bash
 # A stand-in for an editor. It keeps each file open for two seconds, and quits after ten idle ones.
+
+# A name is bytes, and needn't be text. In another locale, `read` can take the newline for a part of
+# its last character. If you start a real editor from here, give that the user's own LC_ALL.
+LC_ALL=C
+
 while IFS= read -r -t 10 line; do
   request=${line#open }
   name=${request%%$'\t'*}
