@@ -1,7 +1,9 @@
 # Notes
 
 ## Open questions about the spec
-None.
+- **Should a launch refuse to use an owner from an earlier release, for the sake of rules 6 and
+  15?** Such an owner still sends U+0085 and its like as they are, and its copy keeps any of git's
+  variables. Here files still reach it, and README.md says to quit its copy.
 
 ## Rules that must always hold
 1. My file goes to the copy for the nearest project that encloses it, and a relative path means
