@@ -97,8 +97,8 @@
 - `handoff own` exits with 3 if the project already has an owner. That neither counts as a failure
   nor ends a row of them.
 - With `--wait`, a launch doesn't wait for a file that timed out, even if the copy accepts it later.
-  If it can't write to the mailbox to withdraw such files, it says so and exits with 1 at once, which
-  withdraws them too.
+  If it can't write to the mailbox to withdraw such files, it says so and exits with 1 at once,
+  which withdraws them too.
 - While an owner can't read its inbox, or tell whether a launch is still there, it holds back all
   the files that aren't on their way yet.
 - A copy that opens a file and dies before its answer is saved hasn't accepted it, so the next copy
