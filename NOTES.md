@@ -1,10 +1,5 @@
 # Notes
 
-## Open questions about the spec
-- **Should a launch refuse to use an owner from an earlier release, for the sake of rules 6 and
-  15?** Such an owner still sends U+0085 and its like as they are, and its copy keeps any of git's
-  variables. Here files still reach it, and README.md says to quit its copy.
-
 ## Rules that must always hold
 1. My file goes to the copy for the nearest project that encloses it, and a relative path means
    what it meant in the folder where I typed it.
@@ -15,7 +10,7 @@
 5. I'm told that my file is closed only when the copy that took it is done with it. If that copy
    crashes, I'm told so, and I'm not left waiting.
 6. No file's name can pose as a second request, whether lines end at a newline or as Unicode ends
-   them.
+   them. Only an owner from an earlier release may fall short of the second.
 7. Nobody else can make a folder like /tmp into my project.
 8. However much a copy prints, its answers still reach me, and its owner stays small.
 9. One file that crashes the application never keeps my other files from opening. It's one file,
@@ -28,10 +23,13 @@
 13. An address on another host never opens a file here.
 14. An address is an address even beside a folder named `file:`. With `./` before it, it's a
     relative path.
-15. My copy never inherits a git command's index, repository or author.
-16. A file that I've taken back isn't sent to any copy, unless it was already on its way.
+15. My copy never inherits a git command's index, repository or author, unless an owner from an
+    earlier release started it.
+16. A file that I've taken back isn't sent to any copy, unless it was already on its way or
+    its owner is from an earlier release.
 
 ## Other rules that a user would notice
+- A launch uses an owner from an earlier release, which acts as it did then.
 - The owner is a background process, so the first launch's `--wait` returns when its file is closed.
 - An inner project gets a copy of its own, even while an outer one is running.
 - Only the markers in README.md make a root, and files outside every project share a copy in `/`.
