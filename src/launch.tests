@@ -55,6 +55,17 @@ test "a file that fails doesn't stop the others" {
   })
 }
 
+test "a refusal with no reason says so, and a file that's named twice is opened twice" {
+  with_machine(() => {
+    id = copy_of(open("a/x"))
+    expect open("a/no a/y a/y") == CommandResult {
+      exit_code: 1,
+      stdout: "opened\t{id}\t/here/a\t/here/a/y\n".repeat(2),
+      stderr: "handoff: /here/a/no: copy {id} refused it: \"no reason was given\"\n",
+    }
+  })
+}
+
 test "a name with U+0085 is one request and one line, but root prints it as it is" {
   with_machine(() => {
     (folder, written) = ("/here/a/x\u{85}open /etc", `/here/a/x\0302\0205open /etc`)
@@ -259,6 +270,16 @@ test "after a crash, a file that's never answered holds up the rest until its la
 test "a launch gives up on copies that keep quitting cleanly without an answer" {
   with_machine(() => {
     expect open("a/ignored").exit_code == 1 and Editors.starts() == 3
+  })
+}
+
+test "an answer with no newline doesn't count, even if its copy exits with 0" {
+  with_machine(() => {
+    launch = open("a/no-newline")
+    expect launch.exit_code == 1 and launch.stdout == "" and Editors.starts() == 3
+    expect launch.stderr.starts_with(
+      "handoff: /here/a/no-newline: 3 copies ended without taking it."
+    )
   })
 }
 
@@ -901,6 +922,33 @@ test "a place with no file after it opens nothing, and nor does a lone argument 
   })
 }
 
+test "a +LINE with no file after it is the only failure that's named, and - is never a file" {
+  with_machine(() => {
+    expect open("-g +3 file://far/x +4")
+      == CommandResult { exit_code: 2, stderr: "handoff: \"+4\": a file has to follow it\n" }
+    expect open("-g +3 - a/x").exit_code == 2 and Editors.starts() == 0
+  })
+}
+
+test "a file that times out is named with its place" {
+  with_machine(() => {
+    id = copy_of(open("a/x"))
+    expect open("-g --timeout 1s +3:4 a/unanswered a/y") == CommandResult {
+      exit_code: 1,
+      stdout: "opened\t{id}\t/here/a\t/here/a/y\n",
+      stderr: "handoff: /here/a/unanswered:3:4: no copy took it in 1s, though one still may\n",
+    }
+  })
+}
+
+test "--wait prints a file's place in both lines, even if the copy ends its own with CR LF" {
+  with_machine(() => {
+    launch = open("-g +3 --wait a/crlf")
+    fields = "{copy_of(launch)}\t/here/a\t/here/a/crlf\t3\t1"
+    expect launch.stdout == "opened\t{fields}\nclosed\t{fields}\n"
+  })
+}
+
 test "with --goto, a failure names its argument or its place, and doesn't stop the others" {
   with_machine(() => {
     id = copy_of(open("a/x"))
@@ -979,6 +1027,19 @@ test "an address that fails is named as it was typed, and doesn't stop the other
   })
 }
 
+test "a bad address is named before a missing folder, whose argument is named only with --goto" {
+  with_machine(() => {
+    id = copy_of(open("a/x"))
+    (option, named) = each(("", ""), ("-g", "gone/x: "))
+    expect open("{option} gone/x file://far/x a/y") == CommandResult {
+      exit_code: 1,
+      stdout: "opened\t{id}\t/here/a\t/here/a/y\n",
+      stderr: "handoff: file://far/x: an address's host has to be empty or localhost\n"
+        + "handoff: {named}\"gone/\": no such file or folder\n",
+    }
+  })
+}
+
 test "an address on another host opens nothing, even if it could be a relative path" {
   with_machine(() => {
     main_host().run_function(() => io.make_folders("file:/far/here/a") catch e { panic("{e}") })
@@ -1009,5 +1070,17 @@ test "an address is named if its request can't be left, and another project's st
     expect launch.stderr.lines() is [address, project]
       and project.strip_prefix("handoff: /here/a: ") is some(reason)
       and address == "handoff: \"{named}file:///here/a/x%20y\": {reason}"
+  })
+}
+
+test "a mailbox that can't be made names each address, with any +LINE, and then the project" {
+  with_machine(() => {
+    for name in ["a/x", "a/y", "file"] { write_file(name, "") }
+    files = "a/x:2 file:///here/a/y:3 +4 file:///here/a/x"
+    lines = ["file:///here/a/y:3", "\"+4 file:///here/a/x\"", "/here/a"].map(
+      named => "handoff: {named}: \"/here/file\": it isn't a folder\n"
+    )
+    expect run_command("HANDOFF_DIR=/here/file open --app editor -g {files}")
+      == CommandResult { exit_code: 1, stderr: lines.join("") }
   })
 }

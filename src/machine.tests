@@ -158,6 +158,21 @@ fn edit_files(number: Int) -> u8 {
       continue
     }
 
+    if name == "no" {
+      io.write_stdout("refused {path}\n")
+      continue
+    }
+
+    if name == "crlf" {
+      io.write_stdout("opened {path}\r\nclosed {path}\r\n")
+      continue
+    }
+
+    if name == "no-newline" {
+      io.write_stdout("opened {path}")
+      return 0
+    }
+
     // wordy-N-M is refused in a line of N bytes and then a false answer, written M bytes at a time.
     if name.split('-').list() is ["wordy", size, piece] {
       start = "refused {path}\t".pad_end(size.to_int() else 0, 'x')

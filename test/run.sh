@@ -104,6 +104,12 @@ grep -qzxF "HANDOFF_DIR=$top/runtime/handoff" "/proc/$id/environ"
 test "$(open --wait a/brief | cut -f 1,2)" = "opened	$first
 closed	$first"
 
+# A launch that can't print doesn't wait for the close.
+code=0
+timeout 20 "$PROGRAM" open --app ./editor --wait a/x > /dev/full 2> err || code=$?
+test $code = 1
+test "$(< err)" = "handoff: $top/a: \"standard output\": the disk is full"
+
 # A terminal sends Ctrl-C and its hangup to a job's whole group. They end the launch that started a
 # copy, and leave that copy running.
 for signal in INT HUP; do
