@@ -5,13 +5,14 @@ import file_details
 import io
 import system
 import ./addresses
+import ./origins { Origin }
 import ./places { Place }
 
 // Linux takes no longer path. Long text could otherwise cost a look at the disk for each colon.
 const max_path_bytes = 4095
 
-// A file to open. `typed` is what asked for it, if that's to be named when it fails.
-pub data Wanted { file: Path, place: Place? = none, typed: Text? = none, is_address: Bool = false }
+// A file to open.
+pub data Wanted { file: Path, place: Place? = none, origin: Origin = :path }
 
 pub data Reading { wanted: List<Wanted> = [], failures: List<LogLine> = [] }
 
@@ -46,41 +47,40 @@ pub fn path_of(file: cli.File) -> Path {
   system.any_path(addresses.name_in(file.text()))
 }
 
-// Reads arguments that give no places. One that fails doesn't stop the others.
+// Reads the arguments of a plain `open`. One that fails doesn't stop the others.
 pub fn read_plain(files: [cli.File]) -> Reading {
   var reading = Reading {}
   for argument in files {
+    origin = Origin.of_plain(argument.text())
     file = path_of(argument) catch e {
-      reading.failures.push("handoff: {argument.text()}: {e}")
+      reading.failures.push(origin.failure("{e}"))
       continue
     }
 
-    is_address = addresses.is_address(argument.text())
-    typed: Text? = if is_address { argument.text() } else { none }
-    reading.wanted.push(Wanted { file, typed, is_address })
+    reading.wanted.push(Wanted { file, origin })
   }
 
   reading
 }
 
 // Reads the arguments of `open --goto`. One that fails doesn't stop the others.
-pub fn read_all(arguments: [Str]) -> Reading {
+pub fn read_with_goto(arguments: [Str]) -> Reading {
   var reading = Reading {}, next = 0
   while next < arguments.size {
     argument = arguments[next]
     next += 1
 
-    var typed: Text = argument
+    var origin = Origin.of_goto(argument)
     wanted = {
       var name = addresses.name_in(argument), digits: Digits? = none
       match meaning_of(name) {
         :plain_name => {}
         :place_for_next(given) => {
           following = arguments.get(next) else fail NoFileFollows { argument }
-          digits = given
-          typed.add(" {following}")
           next += 1
+          origin = Origin.of_goto(following, place: argument)
           name = addresses.name_in(following)
+          digits = given
         }
         :file_at(file, given) => {
           name = file
@@ -89,11 +89,10 @@ pub fn read_all(arguments: [Str]) -> Reading {
       }
 
       file = system.any_path(name)
-      place = digits.map(given => place_in(file, given))
-      Wanted { file, place, typed, is_address: addresses.is_address(arguments[next - 1]) }
+      Wanted { file, place: digits.map(given => place_in(file, given)), origin }
     } catch e {
       if e is NoFileFollows(last) { fail last }
-      reading.failures.push("handoff: {typed}: {e}")
+      reading.failures.push(origin.failure("{e}"))
       continue
     }
 

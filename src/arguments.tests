@@ -16,7 +16,7 @@ fn show(wanted: Wanted) -> Text {
 
 // Returns the files, and then the failures.
 fn shown(arguments: [Str]) -> List<Text> {
-  reading = read_all(arguments)
+  reading = read_with_goto(arguments)
   reading.wanted.map(show) + reading.failures.map(failure => "{failure}")
 }
 
@@ -47,7 +47,7 @@ test "+LINE gives the place for the next argument alone, which is a plain name" 
   expect shown(["+12", "a.c", "b.c", "+3:4", "new 10:30", "new.c"])
     == ["a.c at 12 1", "b.c", "new 10:30 at 3 4", "new.c"]
   expect shown(["+1", "+2", "+03:0", "a.c:4"]) == ["+2 at 1 1", "a.c:4 at 3 1"]
-  expect read_all(["a.c", each("+12", "+0", "+1:2")]) fails NoFileFollows { .. }
+  expect read_with_goto(["a.c", each("+12", "+0", "+1:2")]) fails NoFileFollows { .. }
 }
 
 test "a name that exists is that file, and otherwise the longest FILE is taken" {

@@ -7,6 +7,7 @@ import tasks
 import ./arguments { Wanted }
 import ./backlog
 import ./mailbox { Answer, Mailbox, Posted }
+import ./origins { Origin }
 import ./owner
 import ./places { Target }
 import ./projects
@@ -30,10 +31,13 @@ const max_copies = 12
 // With more bad files than this, a launch stops at `max_copies` even if they aren't in a row.
 const max_bad_files = 2
 
-spec fn were_located(targets: [Target], root: Str) -> Bool {
-  every target in targets {
+// A file whose project has been found.
+type Located { target: Target, origin: Origin }
+
+spec fn were_located(files: [Located], root: Str) -> Bool {
+  every file in files {
     any projects.Finder.locate(_, _) returned found {
-      found.path == target.path and found.root == root
+      found.path == file.target.path and found.root == root
     }
   }
 }
@@ -42,29 +46,25 @@ spec fn were_located(targets: [Target], root: Str) -> Bool {
 // stop the others.
 pub fn open_files(options: Options, files: [Wanted]) -> Bool {
   // A file is only ever handed to the project that was found for it.
-  claim before hand_over(_, root, targets, _) { were_located(targets, root) }
+  claim before hand_over(_, root, located) { were_located(located, root) }
 
-  var finder = projects.Finder.new(), by_root = Map<Text, List<Target>>(), is_ok = true
-  var addresses_by_root = Map<Text, List<Text>>()
+  var finder = projects.Finder.new(), by_root = Map<Text, List<Located>>(), is_ok = true
   for wanted in files {
-    invariant every root, targets in by_root { were_located(targets, root) }
+    invariant every root, located in by_root { were_located(located, root) }
 
     location = finder.locate(wanted.file) catch e {
-      Log.line(if wanted.typed is some(typed) { "handoff: {typed}: {e}" } else { "handoff: {e}" })
+      Log.line(wanted.origin.failure("{e}"))
       is_ok = false
       continue
     }
 
-    by_root.get_or_insert(location.root, [])
-      .push(Target { path: location.path, place: wanted.place })
-    if wanted.is_address and wanted.typed is some(typed) {
-      addresses_by_root.get_or_insert(location.root, []).push(typed)
-    }
+    target = Target { path: location.path, place: wanted.place }
+    by_root.get_or_insert(location.root, []).push(Located { target, origin: wanted.origin })
   }
 
   // Each project has a task, so that a slow copy holds up only its own files.
   results = tasks.map(by_root.keys(), root => {
-    hand_over(options, root, by_root[root], addresses_by_root.get(root) else []) catch e {
+    hand_over(options, root, by_root[root]) catch e {
       Log.line("handoff: {root}: {e}")
       false
     }
@@ -85,29 +85,32 @@ type Handover {
 // Why a launch stopped waiting for answers.
 type Ending = answered | no_copy(tries: Int) | timed_out
 
-// `addresses` are those among the files, as they were typed. They're named if no request is left.
-fn hand_over(options: Options, root: Str, targets: [Target], addresses: [Text]) -> Bool {
+fn hand_over(options: Options, root: Str, files: [Located]) -> Bool {
   // It leaves one request, for all these files, in this project's mailbox.
   claim before Mailbox.open(_, app, project) { app == options.app and project == root }
-  claim before Mailbox.post(_, asked, _) { asked == targets }
+  claim before Mailbox.post(_, asked, _) { asked == files.map(file => file.target) }
   claim Mailbox.post.calls.size <= 1
 
   // With --wait, it succeeds only if each of its files was closed.
   claim if succeeds and result and options.waits_for_close {
-    every index in 0..targets.size { Handover.report_close(index: index) returned true }
+    every index in 0..files.size { Handover.report_close(index: index) returned true }
   }
 
   // Files that it has given up on are taken back before it says so. If that fails, it leaves.
   claim before Handover.report_answers(_, ending) { ending is :answered or Posted.take_back called }
   claim before Handover.report_close(_, _) { Posted.take_back never failed }
 
+  targets = files.map(file => file.target)
   (handover, began) = {
     mailbox = Mailbox.open(options.home, options.app, root)
     now = Clock.monotonic()
     posted = mailbox.post(targets, options.timeout)
     (Handover { options, root, targets, mailbox, posted }, now)
   } catch e {
-    for address in addresses { Log.line("handoff: {address}: {e}") }
+    for message in files.filter_map(file => file.origin.mailbox_failure("{e}")) {
+      Log.line(message)
+    }
+
     fail e
   }
 
@@ -118,7 +121,7 @@ fn hand_over(options: Options, root: Str, targets: [Target], addresses: [Text]) 
   }
 
   taken = handover.report_answers(ending)
-  var is_ok = taken.size == targets.size
+  var is_ok = taken.size == files.size
   if options.waits_for_close and not taken.is_empty() {
     // Leaving is the only other way to take them back.
     if trouble is some(e) {

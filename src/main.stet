@@ -4,9 +4,9 @@ import exec
 import io
 import settings
 import system
-import ./addresses
 import ./arguments { Reading, Wanted }
 import ./launch
+import ./origins { Origin }
 import ./owner
 import ./projects
 
@@ -52,7 +52,10 @@ fn home_folder() -> Path {
 
 fn read_files(files: [cli.File], has_places: Bool) -> Reading {
   if files.is_empty() { return Reading { wanted: [Wanted { file: "." }] } }
-  if has_places { return arguments.read_all(files.map(file => file.text())) }
+  if has_places {
+    return arguments.read_with_goto(files.map(file => file.text()))
+  }
+
   arguments.read_plain(files)
 }
 
@@ -81,8 +84,7 @@ fn open(files: [cli.File], options: Open) -> u8 {
 fn print_root(file: cli.File) -> u8 {
   var finder = projects.Finder.new()
   location = finder.locate(arguments.path_of(file)) catch e {
-    if not addresses.is_address(file.text()) { fail e }
-    return io.report(1, "handoff: {file.text()}: {e}")
+    return io.report(1, Origin.of_plain(file.text()).failure("{e}"))
   }
 
   io.write_stdout(concat([system.raw_name_bytes(location.root), "\n"]))
