@@ -9,9 +9,9 @@ import ./mailbox { Entry, Strikes, Ticket }
 // A file fails when it has been the only unanswered one in this many copies that failed.
 pub const max_strikes = 3
 
-// How long a file that's sent alone still holds up the rest after it's been withdrawn. It may yet
-// end the copy, but if it's never answered, the user has to have a way to get past it.
-const withdrawn_wait = 5s
+// How long a file that's sent alone still holds up the rest after it's been taken back. It may
+// yet end the copy, but if it's never answered, the user has to have a way to get past it.
+const taken_back_wait = 5s
 
 pub type Backlog {
   // The files that haven't been sent, with the oldest first.
@@ -19,8 +19,8 @@ pub type Backlog {
   // Those that the copy has been sent, and hasn't answered.
   sent: Map<Ticket, Entry>,
   is_careful: Bool = false,
-  // When the files that hold up the rest were found to be withdrawn.
-  withdrawn_at: MonotonicTime? = none,
+  // When the files that hold up the rest were found to be taken back.
+  taken_back_at: MonotonicTime? = none,
 }
   claim @is_careful or every entry in @held { entry.strikes is none }
   claim @is_careful or every _, entry in @sent { entry.strikes is none }
@@ -71,13 +71,13 @@ pub fn Backlog.next(edit self, awaited: Set<Text>, now: MonotonicTime) -> Entry?
   if @is_careful and not @sent.is_empty() {
     if @sent.any((ticket, _) => awaited.has(ticket.request)) { return none }
 
-    since = @withdrawn_at else now
-    @withdrawn_at = since
-    if now - since < withdrawn_wait { return none }
+    since = @taken_back_at else now
+    @taken_back_at = since
+    if now - since < taken_back_wait { return none }
     @sent.clear()
   }
 
-  @withdrawn_at = none
+  @taken_back_at = none
   while @held.pop_front() is some(entry) {
     if awaited.has(entry.ticket.request) {
       @sent[entry.ticket] = entry

@@ -133,7 +133,7 @@ fn hand_over(options: Options, root: Str, files: [Located]) -> Bool {
     }
   }
 
-  handover.mailbox.withdraw(take handover.posted)
+  handover.mailbox.remove_request(take handover.posted)
   is_ok
 }
 

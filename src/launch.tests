@@ -239,7 +239,7 @@ test "a bad file that's asked for again and again is still just one bad file" {
   })
 }
 
-test "a bad file that's withdrawn as it's tried still doesn't take the next file with it" {
+test "a bad file that's taken back as it's tried still doesn't take the next file with it" {
   with_machine(() => {
     Editors.set_style(:background)
     bad = start_command("open --app editor a/bad")
@@ -649,7 +649,7 @@ table Load | count: Int {
 
 type Crowd = List<(Load, Fate)> where 1 <= it.size <= 3
 
-fn check_withdrawals(crowd: [(Load, Fate)], after_crash: Bool) {
+fn check_taking_back(crowd: [(Load, Fate)], after_crash: Bool) {
   Editors.slow_down()
   deep = "/here/a" + "/{"d".repeat(250)}".repeat(15)
   write_file("{deep}/x", "")
@@ -710,13 +710,13 @@ test "however launches end, no more of their files are sent, and the rest keep t
   after_crash: Bool,
 ) {
   set_time_limit(120s)
-  with_machine(() => check_withdrawals(crowd, after_crash))
+  with_machine(() => check_taking_back(crowd, after_crash))
 }
 
 test "that holds for each way that a large launch can end, with another behind it" {
   set_time_limit(120s)
   with_machine(() => {
-    check_withdrawals([(:heavy, each(Fate.all)), (:medium, :stays)], after_crash: each(false, true))
+    check_taking_back([(:heavy, each(Fate.all)), (:medium, :stays)], after_crash: each(false, true))
   })
 }
 
@@ -735,7 +735,7 @@ test "--timeout limits the wait for acceptance, and not the wait for a close" {
   })
 }
 
-test "with --wait, files that time out are withdrawn, and the launch waits for its others" {
+test "with --wait, files that time out are taken back, and the launch waits for its others" {
   with_machine(() => {
     Editors.slow_down()
     second = each("never", "slow")

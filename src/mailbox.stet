@@ -10,6 +10,9 @@
 //     inbox/NAME/strikes   there once a copy has failed while the request was waiting
 //     inbox/NAME/too-late  there once the launch has taken back the paths that have no answer
 //
+// A launch *takes back* its unanswered files when it stops wanting them. It does so with the mark
+// `too-late` if it has to stay, and otherwise by leaving. Its request is *awaited* until then.
+//
 // The inbox belongs to the project and not to a process, so what one owner leaves unanswered is
 // already where the next will look. The system drops a lock when its process ends, so none goes
 // stale. No request outlives its launch, and so nothing here has to survive a power cut.
@@ -23,6 +26,9 @@ import ./places { Place, Target }
 // A log that passes the first size is cut to the second.
 const max_log_bytes = 1 << 20
 const kept_log_bytes = 64 << 10
+
+// An owner from an earlier release may be running, so this name has to stay, like the others above.
+const taken_back_mark = "too-late"
 
 // What has become of a file. It's `lost` if the copy ended badly while it had the file open, and
 // `given_up` if too many copies failed without taking it.
@@ -124,7 +130,8 @@ fn try_lock(folder: io.Folder, wait: Duration) -> io.Lock? {
   folder.lock(wait) catch io.Error { reason: :busy, .. } { none }
 }
 
-// A launch's hold on its request. Dropping it withdraws whatever no owner has read yet.
+// A launch's hold on its request. Dropping it takes back the files that have no answer, even if an
+// owner has read the request. Only those that are on their way to a copy may still open.
 pub type Posted { name: Text, folder: io.Folder, lock: io.Lock }
 
 // Leaves a request in the inbox, where it appears complete and already locked. Fails if an
@@ -172,11 +179,7 @@ pub fn Posted.answer(self, index: Int) -> Answer? {
 // Takes back the files that have no answer. The request stays, so that those that were accepted can
 // still be closed. An owner from an earlier release doesn't notice. The mark is empty, so that it
 // fits on a full disk.
-pub fn Posted.take_back(self) { @folder.save("too-late", [], durable: false) }
-
-// Ask this before `keep_if_awaited`. A launch that's leaving removes its mark, but only after it
-// has dropped its lock.
-pub fn Mailbox.is_taken_back(self, name: Str) -> Bool { @folder.exists("inbox/{name}/too-late") }
+pub fn Posted.take_back(self) { @folder.save(taken_back_mark, [], durable: false) }
 
 // Whether an owner has noted that its copy failed while this request was waiting.
 pub fn Posted.has_met_failure(self) -> Bool { @folder.exists("strikes") }
@@ -207,9 +210,9 @@ fn read_answer(request: io.Folder, index: Int) -> Answer? {
   json.decode_saved<Answer>(saved)
 }
 
-// Ends a request. The lock goes first, or an owner could take a half-removed request for one that
-// has no answers yet.
-pub fn Mailbox.withdraw(self, take posted: Posted) {
+// Removes a launch's own request, however that went. The lock goes first, or an owner could take a
+// half-removed request for one that has no answers yet.
+pub fn Mailbox.remove_request(self, take posted: Posted) {
   Posted { name, lock, .. } = take posted
   _ = take lock
   @discard("inbox/{name}")
@@ -236,21 +239,47 @@ pub fn Mailbox.request_names(self) -> List<Text> {
   @folder.list_names("inbox") catch io.Error { reason: :missing, .. } { [] }
 }
 
-// Returns whether a request's launch is still there, and removes the request if it isn't.
-pub fn Mailbox.keep_if_awaited(self, name: Str) -> Bool {
+// Whether a request's launch is still there, and hasn't taken its files back. The request is
+// removed if its launch has gone.
+pub fn Mailbox.is_awaited(self, name: Str) -> Bool {
+  claim if succeeds and result {
+    Mailbox.is_taken_back(name: name) returned false
+      and Mailbox.remove_if_abandoned(name: name) returned false
+  }
+
+  claim if succeeds and not result {
+    Mailbox.is_taken_back(name: name) returned true
+      or Mailbox.remove_if_abandoned(name: name) returned true
+  }
+
+  // A launch that's leaving drops its lock, and then removes its mark. If the lock were looked at
+  // first, that could all happen between the two looks, and the request would pass for awaited.
+  claim before Mailbox.remove_if_abandoned(_, _) { Mailbox.is_taken_back returned _ }
+
+  is_taken_back = @is_taken_back(name)
+  is_abandoned = @remove_if_abandoned(name)
+  not is_taken_back and not is_abandoned
+}
+
+fn Mailbox.is_taken_back(self, name: Str) -> Bool {
+  @folder.exists("inbox/{name}/{taken_back_mark}")
+}
+
+// Returns whether a request's launch has gone, and removes the request if it has.
+fn Mailbox.remove_if_abandoned(self, name: Str) -> Bool {
   // A request is removed only if its lock was free, and no other failure passes for its absence.
   claim before Mailbox.discard(_, _) { try_lock returned some(_) }
-  claim if succeeds { result == (try_lock returned none) }
+  claim if succeeds { result != (try_lock returned none) }
   claim every try_lock(_, _) failed e { fails or e.reason is :missing }
   claim every io.Folder.subfolder(_, _) failed e { fails or e.reason is :missing }
 
-  is_awaited = (try_lock(@folder.subfolder("inbox/{name}"), 0s)
-      is none) catch io.Error { reason: :missing, .. } {
-    return false
+  is_abandoned = (try_lock(@folder.subfolder("inbox/{name}"), 0s)
+      is not none) catch io.Error { reason: :missing, .. } {
+    return true
   }
 
-  if not is_awaited { @discard("inbox/{name}") }
-  is_awaited
+  if is_abandoned { @discard("inbox/{name}") }
+  is_abandoned
 }
 
 // Returns a request's files and their answers so far, or none if its launch has gone. Those that
@@ -268,23 +297,23 @@ pub fn Mailbox.read_request(self, name: Str) -> List<Entry>? {
 
   claim if succeeds and result is not none {
     after Mailbox.read_entries(_, _) returned _ {
-      Mailbox.keep_if_awaited(name: name) returned true
+      Mailbox.remove_if_abandoned(name: name) returned false
     }
   }
 
   // A request is passed over only if its launch has gone.
-  claim if succeeds and result is none { Mailbox.keep_if_awaited(name: name) returned false }
+  claim if succeeds and result is none { Mailbox.remove_if_abandoned(name: name) returned true }
 
   entries = {
     found = @read_entries(name)
     if @is_taken_back(name) { found.filter(entry => entry.answer is not none) } else { found }
   } catch e {
-    if @keep_if_awaited(name) { fail e }
-    return none
+    if @remove_if_abandoned(name) { return none }
+    fail e
   }
 
-  // This comes after the reading. A launch that's still here hadn't begun to remove its answers.
-  if @keep_if_awaited(name) { entries } else { none }
+  // This comes last. A launch that's still here hadn't begun to remove its answers or its mark.
+  if @remove_if_abandoned(name) { none } else { entries }
 }
 
 fn Mailbox.read_entries(self, name: Str) -> List<Entry> {
@@ -320,7 +349,7 @@ fn Mailbox.read_entries(self, name: Str) -> List<Entry> {
   entries
 }
 
-// Replaces a file's answer. It does nothing if the request has been withdrawn.
+// Replaces a file's answer. It does nothing if the request has been removed.
 pub fn Mailbox.save_answer(self, ticket: Ticket, answer: Answer) {
   claim io.Folder.save called
 
@@ -332,7 +361,7 @@ pub fn Mailbox.save_answer(self, ticket: Ticket, answer: Answer) {
   @folder.save(path, json.encode(answer), durable: false) catch io.Error { reason: :missing, .. } {}
 }
 
-// Replaces a request's strikes. It does nothing if the request has been withdrawn.
+// Replaces a request's strikes. It does nothing if the request has been removed.
 pub fn Mailbox.save_strikes(self, name: Str, strikes: Strikes) {
   (path, saved) = ("inbox/{name}/strikes", json.encode(strikes))
   @folder.save(path, saved, durable: false) catch io.Error { reason: :missing, .. } {}

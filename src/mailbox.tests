@@ -49,10 +49,10 @@ test "a request whose launch has gone is removed unread" {
   expect project().request_names() == []
 }
 
-test "a late answer doesn't bring back a request that was withdrawn" {
+test "a late answer doesn't bring back a request that was removed" {
   posted = project().post(plain(["/project/a"]))
   ticket = Ticket { request: posted.name, index: 0 }
-  project().withdraw(posted)
+  project().remove_request(posted)
   project().save_answer(ticket, accepted)
   expect project().request_names() == [] and project().read_request(ticket.request) is none
 }
@@ -64,7 +64,22 @@ test "taking files back leaves out those with no answer, and an earlier release 
   posted.take_back()
 
   expect project().read_request(posted.name) == [before[1]]
-  expect project().read_entries(posted.name) == before and project().keep_if_awaited(posted.name)
+  expect project().read_entries(posted.name) == before
+  expect not project().remove_if_abandoned(posted.name)
+}
+
+test "a request is awaited until it's taken back or abandoned, and is removed only if abandoned" {
+  posted = project().post(plain(["/project/a"]))
+  name = copy posted.name
+  expect project().is_awaited(name)
+
+  if each(true, false) {
+    posted.take_back()
+    expect not project().is_awaited(name) and project().request_names() == [name]
+  }
+
+  _ = take posted
+  expect not project().is_awaited(name) and project().request_names() == []
 }
 
 test "a draft that was left behind is swept" {

@@ -340,24 +340,18 @@ fn Owner.read_inbox(edit self) -> List<Text> {
 // have gone are removed from the inbox.
 fn Owner.find_awaited(self) -> Set<Text> {
   claim if succeeds {
-    every name in result {
-      Mailbox.keep_if_awaited(name: name) returned true
-        and Mailbox.is_taken_back(name: name) returned false
-    }
+    every name in result { Mailbox.is_awaited(name: name) returned true }
   }
 
   claim if succeeds {
     every name in @known {
-      result.has(name)
-        or Mailbox.keep_if_awaited(name: name) returned false
-        or Mailbox.is_taken_back(name: name) returned true
+      result.has(name) or Mailbox.is_awaited(name: name) returned false
     }
   }
 
   var awaited = Set<Text>()
   for name in @known {
-    is_taken_back = @mailbox.is_taken_back(name)
-    if @mailbox.keep_if_awaited(name) and not is_taken_back { awaited.add(name) }
+    if @mailbox.is_awaited(name) { awaited.add(name) }
   }
 
   awaited
