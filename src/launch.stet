@@ -5,10 +5,10 @@ import io
 import system
 import tasks
 import ./arguments { Wanted }
+import ./attempts { Attempts, Progress }
 import ./backlog
 import ./mailbox { Answer, Mailbox, Posted }
 import ./origins { Origin }
-import ./owner
 import ./places { Target }
 import ./projects
 import ./protocol
@@ -19,17 +19,6 @@ pub data Options { home: Path, app: Text, waits_for_close: Bool, timeout: Durati
 // A launch polls, since nothing wakes it when a lock is dropped. It starts fast and slows down.
 const first_pause = 1ms
 const longest_pause = 100ms
-
-// How many of a launch's owners may fail in a row before it gives up. Without a limit, an
-// application that can't be run would be started forever.
-const max_failed_starts = 3
-
-// The same, once owners are looking for the file that makes their copies fail. Two bad files take
-// seven copies.
-const max_copies = 12
-
-// With more bad files than this, a launch stops at `max_copies` even if they aren't in a row.
-const max_bad_files = 2
 
 // A file whose project has been found.
 type Located { target: Target, origin: Origin }
@@ -144,7 +133,7 @@ fn Handover.await_answers(self, began: MonotonicTime) -> Ending {
   claim before Handover.start_owner(_) { last Mailbox.is_vacant returned true }
   claim if succeeds and result is :no_copy(_) { last Mailbox.is_vacant returned true }
 
-  var next = 0, replies = 0, starts = 0, failed_starts = 0
+  var next = 0, attempts = Attempts.new()
   var started: exec.ChildId? = none, pause = first_pause
   while next < @targets.size {
     if @posted.answer(next) is not none {
@@ -152,20 +141,15 @@ fn Handover.await_answers(self, began: MonotonicTime) -> Ending {
     } else if Clock.monotonic() - began >= @options.timeout {
       return :timed_out
     } else if started is some(child) and Exec.has_ended(child) {
-      ending = exec.wait_for_end(child)
-      if ending != :exited(owner.gave_way_code) { starts += 1 }
-      failed_starts = failures_in_a_row(failed_starts, ending)
+      attempts.note_end(exec.wait_for_end(child))
       started = none
     } else if started is none and @mailbox.is_vacant() {
       // Answers come in any order, and until their owner has gone, so only now can they be counted.
-      tally = @tally()
-      if tally.unanswered == 0 { return :answered }
-      if tally.replies > replies { failed_starts = 0 }
-      replies = tally.replies
+      progress = @progress()
+      if progress.unanswered == 0 { return :answered }
 
-      limit = if @posted.has_met_failure() { max_copies } else { max_failed_starts }
-      if failed_starts >= limit { return :no_copy(limit) }
-      if starts >= max_copies and tally.bad_files.size > max_bad_files { return :no_copy(starts) }
+      attempts.note_progress(progress)
+      if attempts.limit_reached(@posted.has_met_failure()) is some(tries) { return :no_copy(tries) }
 
       started = @start_owner()
       pause = first_pause
@@ -177,30 +161,17 @@ fn Handover.await_answers(self, began: MonotonicTime) -> Ending {
   :answered
 }
 
-// `replies` counts the files that a copy has accepted or refused.
-type Tally { unanswered: Int = 0, replies: Int = 0, bad_files: Set<Text> = Set() }
-
-fn Handover.tally(self) -> Tally {
-  var tally = Tally {}
+fn Handover.progress(self) -> Progress {
+  var progress = Progress {}
   for index, target in @targets {
     match @posted.answer(index)?.state {
-      none => tally.unanswered += 1
-      some(:given_up) => { tally.bad_files.add(target.path) }
-      some(:open | :closed | :lost | :refused(_)) => tally.replies += 1
+      none => progress.unanswered += 1
+      some(:given_up) => { progress.bad_files.add(target.path) }
+      some(:open | :closed | :lost | :refused(_)) => progress.replies += 1
     }
   }
 
-  tally
-}
-
-// Returns the count after one more owner has ended. One that gave way doesn't end the row, or
-// launches that took turns with a broken application might never give up.
-fn failures_in_a_row(before: Int, ending: exec.StopResult) -> Int {
-  match ending {
-    :exited(0) => 0
-    :exited(code) if code == owner.gave_way_code => before
-    else => before + 1
-  }
+  progress
 }
 
 fn back_off(edit pause: Duration) {

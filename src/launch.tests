@@ -381,13 +381,6 @@ test "a row of failures ends when the launch's owner takes another launch's file
   })
 }
 
-test failures_in_a_row {
-  2, :exited(0) => 0
-  2, :exited(3) => 2
-  2, :exited(1) => 3
-  2, :killed(9) => 3
-}
-
 test "launches that race to start a broken application all give up" {
   with_machine(() => {
     file: Str = "a/fatal-1-2-3-4-5-6-7"
