@@ -69,11 +69,14 @@ type Handover {
   targets: List<Target>,
   mailbox: Mailbox,
   posted: Posted,
+  // When the wait that --timeout limits began.
+  began: MonotonicTime,
 }
 
 // Why a launch stopped waiting for answers.
 type Ending = answered | no_copy(tries: Int) | timed_out
 
+// Returns whether each of one project's files was opened, and closed too if that's awaited.
 fn hand_over(options: Options, root: Str, files: [Located]) -> Bool {
   // It leaves one request, for all these files, in this project's mailbox.
   claim before Mailbox.open(_, app, project) { app == options.app and project == root }
@@ -89,46 +92,54 @@ fn hand_over(options: Options, root: Str, files: [Located]) -> Bool {
   claim before Handover.report_answers(_, ending) { ending is :answered or Posted.take_back called }
   claim before Handover.report_close(_, _) { Posted.take_back never failed }
 
-  targets = files.map(file => file.target)
-  (handover, began) = {
-    mailbox = Mailbox.open(options.home, options.app, root)
-    now = Clock.monotonic()
-    posted = mailbox.post(targets, options.timeout)
-    (Handover { options, root, targets, mailbox, posted }, now)
-  } catch e {
-    for message in files.filter_map(file => file.origin.mailbox_failure("{e}")) {
+  handover = Handover.post(options, root, files) catch e {
+    reason: LogLine = "{e}"
+    for message in files.filter_map(file => file.origin.mailbox_failure(reason)) {
       Log.line(message)
     }
 
     fail e
   }
 
-  ending = handover.await_answers(began)
-  var trouble: io.Error? = none
-  if ending is not :answered {
-    handover.posted.take_back() catch e { trouble = e }
-  }
-
-  taken = handover.report_answers(ending)
-  var is_ok = taken.size == files.size
-  if options.waits_for_close and not taken.is_empty() {
-    // Leaving is the only other way to take them back.
-    if trouble is some(e) {
-      fail error.other("stopped waiting, to withdraw the files that failed: {e}")
-    }
-
-    for index in taken {
-      if not handover.report_close(index) { is_ok = false }
-    }
-  }
-
+  is_ok = handover.await_and_report()
   handover.mailbox.remove_request(take handover.posted)
   is_ok
 }
 
+fn Handover.post(options: Options, root: Str, files: [Located]) -> Handover {
+  targets = files.map(file => file.target)
+  mailbox = Mailbox.open(options.home, options.app, root)
+  began = Clock.monotonic()
+  posted = mailbox.post(targets, options.timeout)
+  Handover { options, root, targets, mailbox, posted, began }
+}
+
+// Follows the request to its end, and returns whether every file succeeded.
+fn Handover.await_and_report(self) -> Bool {
+  ending = @await_answers()
+  if ending is not :answered {
+    @posted.take_back() catch e { return @report_and_leave(ending, e) }
+  }
+
+  accepted = @report_answers(ending)
+  are_closed = not @options.waits_for_close or @report_closes(accepted)
+  accepted.size == @targets.size and are_closed
+}
+
+// Ends a request whose files couldn't be marked as taken back. Leaving is the only other way to
+// take them back, so this waits for no close.
+fn Handover.report_and_leave(self, ending: Ending, cause: io.Error) -> Bool {
+  accepted = @report_answers(ending)
+  if @options.waits_for_close and not accepted.is_empty() {
+    fail error.other("stopped waiting, to withdraw the files that failed: {cause}")
+  }
+
+  accepted.size == @targets.size
+}
+
 // Waits until each file has an answer, and starts an owner whenever the project has none. That
 // covers both the first launch and a copy that quits without reading the request.
-fn Handover.await_answers(self, began: MonotonicTime) -> Ending {
+fn Handover.await_answers(self) -> Ending {
   // It starts an owner, or gives up on getting one, only if it has just found the project vacant.
   claim before Handover.start_owner(_) { last Mailbox.is_vacant returned true }
   claim if succeeds and result is :no_copy(_) { last Mailbox.is_vacant returned true }
@@ -138,7 +149,7 @@ fn Handover.await_answers(self, began: MonotonicTime) -> Ending {
   while next < @targets.size {
     if @posted.answer(next) is not none {
       next += 1
-    } else if Clock.monotonic() - began >= @options.timeout {
+    } else if Clock.monotonic() - @began >= @options.timeout {
       return :timed_out
     } else if started is some(child) and Exec.has_ended(child) {
       attempts.note_end(exec.wait_for_end(child))
@@ -201,7 +212,7 @@ fn Handover.start_owner(self) -> exec.ChildId {
   }
 }
 
-// Prints which copy took each file, and returns the positions of those that were taken.
+// Prints which copy took each file, and returns the positions of those that were accepted.
 fn Handover.report_answers(self, ending: Ending) -> List<Int> {
   // A file counts as opened only if a copy has accepted it.
   claim if succeeds {
@@ -217,7 +228,7 @@ fn Handover.report_answers(self, ending: Ending) -> List<Int> {
     every at, index in result { at <= index < @targets.size - (result.size - 1 - at) }
   }
 
-  var lines = List<u8>(), taken = List<Int>()
+  var lines = List<u8>(), accepted = List<Int>()
   for index, target in @targets {
     answer = @posted.answer(index) else {
       Log.line("handoff: {target}: {@why_not_taken(ending)}")
@@ -228,14 +239,14 @@ fn Handover.report_answers(self, ending: Ending) -> List<Int> {
       :refused(reason) => Log.line("handoff: {target}: copy {answer.copy_id} refused it: {reason}")
       :given_up => Log.line("handoff: {target}: {@why_not_taken(:no_copy(backlog.max_strikes))}")
       :open | :closed | :lost => {
-        taken.push(index)
+        accepted.push(index)
         lines.extend(@line("opened", answer, target))
       }
     }
   }
 
   io.write_stdout(lines)
-  taken
+  accepted
 }
 
 fn Handover.why_not_taken(self, ending: Ending) -> LogLine {
@@ -244,6 +255,20 @@ fn Handover.why_not_taken(self, ending: Ending) -> LogLine {
     :timed_out => "no copy took it in {@options.timeout}, though one still may"
     :answered => "its answer was removed"
   }
+}
+
+// Reports on each accepted file in turn, and returns whether all of them were closed.
+fn Handover.report_closes(self, accepted: [Int]) -> Bool {
+  claim if succeeds and result {
+    every index in accepted { Handover.report_close(index: index) returned true }
+  }
+
+  var are_closed = true
+  for index in accepted {
+    if not @report_close(index) { are_closed = false }
+  }
+
+  are_closed
 }
 
 // Waits until a file that was accepted is no longer open, and returns whether it was closed.
