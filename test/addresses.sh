@@ -2,50 +2,21 @@
 # Tests file:// addresses with the built program. In what's expected, → is a tab, and P and Q are
 # roots.
 set -eu -o pipefail
-trap 'echo "line $LINENO failed: $BASH_COMMAND"' ERR
+source "$(dirname "$0")/helpers.sh"
 
 export LC_ALL=C  # Some names here aren't UTF-8.
-top=$(pwd -P)
-export HANDOFF_DIR=$top/mailboxes
 
 # Notes what it reads in its project, and accepts it.
 cat > editor <<'END'
 #!/bin/bash
 echo $$ >> copies
 while IFS= read -r -t 50 line; do
-  printf '%s\n' "$line" >> requests
+  printf '%s\t%s\n' $$ "$line" >> requests
   name=${line#open }
   printf 'opened %s\n' "${name%%$'\t'*}"
 done
 END
 chmod +x editor
-
-# Stops the editors that are still running. An id may have been reused, so their folder is checked.
-stop_editors() {
-  for id in $(cat "$top"/*/[pq]/copies 2> /dev/null); do
-    if [[ $(readlink "/proc/$id/cwd") == "$top"/* ]]; then kill "$id" 2> /dev/null || true; fi
-  done
-}
-trap stop_editors EXIT
-
-new_case() {
-  W=$top/$1 P=$top/$1/p Q=$top/$1/q
-  mkdir -p "$P"/{.git,src} "$Q/.git"
-  cd "$P"
-  touch a.c b.c 'my notes.txt' "$Q/x.h"
-  ln -s "$Q/x.h" link.c
-}
-
-# exits_with CODE ARGUMENT...
-exits_with() {
-  local code=0
-  timeout 40 "$PROGRAM" "${@:2}" > out 2> err || code=$?
-  test $code = "$1"
-}
-
-opens_with() { exits_with "$1" open --app "$top/editor" "${@:2}"; }
-has_lines() { diff <(sed "s,$P,P,g; s,$Q,Q,g; s,\t,→,g") <(printf '%s\n' "$@"); }
-was_sent() { has_lines "${@/#/open }" < requests; }
 
 new_case order
 opens_with 0 "file://$P/my%20notes.txt" "file://localhost$P/a.c" b.c
@@ -68,7 +39,9 @@ opens_with 0 "file://$P/a.c:12:3"
 was_sent P/a.c→12→3 'P/new one.c→7→1' 'P/my notes.txt→4→1' P/a.c:12:3
 
 new_case failures
-bad=("file://elsewhere$P/a.c" file://a.c file://localhost "file://$P/a.c%00" "file://$W/gone/x%20y")
+bad=(
+  "file://elsewhere$P/a.c" file://a.c file://localhost "file://$P/a.c%00" "file://$top/gone/x%20y"
+)
 opens_with 1 "${bad[@]}" b.c
 diff <(cut -d ' ' -f 2 err | tr -d '"') <(printf '%s:\n' "${bad[@]}")
 was_sent P/b.c
@@ -77,9 +50,9 @@ new_case links
 opens_with 0 -- "file://$P/link.c" "file://$P/src/"
 was_sent P/src
 (cd "$Q" && was_sent Q/x.h)
-exits_with 0 root "file://$P/link%2Ec"
+exits_with 0 handoff root "file://$P/link%2Ec" > out 2> err
 has_lines Q < out
-exits_with 1 root "file://elsewhere$P/a.c"
+exits_with 1 handoff root "file://elsewhere$P/a.c" > out 2> err
 test ! -s out
 
 new_case others
@@ -93,5 +66,5 @@ opens_with 0 "${numbers[@]/#/file://$P/a%20}"
 long=file://$P/a.c$(printf '%%3A1%.0s' $(seq 32000))
 opens_with 0 -g "$long" "$long"
 opens_with 1 "$long"
-exits_with 1 root "$long"
+exits_with 1 handoff root "$long" > out 2> err
 was_sent "${numbers[@]/#/P/a }" P/a.c→1→1 P/a.c→1→1

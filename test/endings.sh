@@ -2,9 +2,9 @@
 # However a copy quits, and whatever it leaves running, its open file is settled as its exit code
 # says, and a request that it didn't answer goes to the next copy. Every combination is tried.
 set -eu
+source "$(dirname "$0")/helpers.sh"
 
-top=$(pwd -P)
-export HANDOFF_DIR=$top/mailboxes
+time_limit=20
 
 # The first copy in a project takes one file and quits as told. The second takes all that's left.
 cat > editor <<'END'
@@ -44,20 +44,10 @@ exit "$ENDING"
 END
 chmod +x editor
 
-wait_for() {
-  for _ in $(seq 200); do
-    if "$@"; then return; fi
-    sleep 0.1
-  done
-  return 1
-}
-
 has_late_request() { grep -qs "$PWD/late-" "$HANDOFF_DIR"/*/inbox/*/request; }
-open() { timeout 20 "$PROGRAM" open --app "$top/editor" "$@"; }
 
 try_case() {
-  mkdir -p "$1/.git"
-  cd "$1"
+  new_project "$1"
   trap 'status=$?; touch over; [ $status = 0 ] || echo "failed: ${PWD##*/}"' EXIT
 
   open --wait first > first.out 2> first.err &
@@ -74,12 +64,12 @@ try_case() {
   test "$(grep -c ^opened late.out)" = "$LATE_FILES"
   test "$(cut -f 2 late.out | grep -cx "$old")" = 0
 
-  code=0
-  wait $waiter || code=$?
   if [ "$ENDING" = 0 ]; then
-    test "$code $(tail -n 1 first.out | cut -f 1,2)" = "0 closed	$old"
+    exits_with 0 wait $waiter
+    test "$(tail -n 1 first.out | cut -f 1,2)" = "closed	$old"
   else
-    test "$code $(wc -l < first.out)" = "1 1"
+    exits_with 1 wait $waiter
+    test "$(wc -l < first.out)" = 1
     grep -q "copy $old ended without closing it" first.err
   fi
 

@@ -1,16 +1,15 @@
 #!/bin/bash
 # A copy that git started as its editor goes on to make commits of its own.
 set -Eeu -o pipefail
-trap 'echo "line $LINENO failed: $BASH_COMMAND"' ERR
+source "$(dirname "$0")/helpers.sh"
 
 if ! command -v git > /dev/null; then
   echo "git isn't installed" > "$SKIP_FILE"
   exit
 fi
 
-top=$(pwd -P)
 unset "${!GIT_@}"
-export HANDOFF_DIR=$top/mailboxes GIT_CONFIG_GLOBAL=/dev/null GIT_CONFIG_NOSYSTEM=1
+export GIT_CONFIG_GLOBAL=/dev/null GIT_CONFIG_NOSYSTEM=1
 export GIT_EDITOR="'$PROGRAM' open --app '$top/editor' --timeout 20s --wait --goto"
 
 # Writes git's message. When it's asked for g, it commits that and quits.

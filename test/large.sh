@@ -1,8 +1,8 @@
 #!/bin/bash
 # Sends as many files as fit on a usual command line through one launch, and then a backlog.
 set -eu
+source "$(dirname "$0")/helpers.sh"
 
-export HANDOFF_DIR=$PWD/mailboxes
 count=50000
 mkdir -p project/.git
 cat > editor <<END

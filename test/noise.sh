@@ -1,10 +1,8 @@
 #!/bin/bash
 # Tests the built program with a copy that prints hundreds of megabytes.
 set -eu -o pipefail
-trap 'echo "line $LINENO failed: $BASH_COMMAND"' ERR
+source "$(dirname "$0")/helpers.sh"
 
-top=$(pwd -P)
-export HANDOFF_DIR=$top/mailboxes
 mkdir -p p/.git
 
 # A file's name tells this editor what to print. It quits by itself after a while.
@@ -28,6 +26,7 @@ done
 END
 chmod +x editor
 
+# This replaces the shared one, to have each launch limit its own wait.
 open() { "$PROGRAM" open --app ./editor --timeout 30s "$@"; }
 copy_for() { open "$@" | cut -f 2; }
 trap 'open --wait p/quit > /dev/null' EXIT
@@ -49,9 +48,7 @@ test "$(tail -n 1 "$log")" = 'last words'
 
 # A line of 300 MB comes before one answer, and a reason of 1 MB is part of the next.
 test "$(copy_for p/endless)" = "$copy"
-code=0
-open p/wordy 2> err || code=$?
-test $code = 1
+opens_with 1 p/wordy
 grep -q "p/wordy: copy $copy refused it: .\?because0000" err
 
 # The owner writes these short lines to the log itself.

@@ -1,17 +1,9 @@
 #!/bin/bash
 # Races many real launches with each other, and with copies that keep quitting.
 set -eu
+source "$(dirname "$0")/helpers.sh"
 
-top=$(pwd -P)
-export HANDOFF_DIR=$top/mailboxes TOP=$top
-
-# Stops the editors that are still running. An id may have been reused, so their folder is checked.
-stop_editors() {
-  for id in $(cat "$top/copies" 2> /dev/null); do
-    if [[ $(readlink "/proc/$id/cwd") == "$top"/* ]]; then kill "$id" 2> /dev/null || true; fi
-  done
-}
-trap stop_editors EXIT
+export TOP=$top
 
 # Takes $FILES_PER_COPY files and quits. It notes it if another copy is running in its project.
 cat > editor <<'END'

@@ -1,10 +1,9 @@
 #!/bin/bash
 # Tests the built program, $PROGRAM, with real files, processes and signals.
 set -eu -o pipefail
-trap 'echo "line $LINENO failed: $BASH_COMMAND"' ERR
+source "$(dirname "$0")/helpers.sh"
 
-top=$(pwd -P)
-export HANDOFF_DIR=$top/mailboxes JOURNAL=$top/journal
+export JOURNAL=$top/journal COPIES=$top/copies
 
 # A file's name tells this editor what to do. It quits by itself after a while.
 cat > editor <<'END'
@@ -12,15 +11,15 @@ cat > editor <<'END'
 trap 'echo "$$ hung up" >> "$JOURNAL"; exit 1' HUP
 trap 'echo "$$ was interrupted" >> "$JOURNAL"; exit 1' INT
 trap 'echo "$$ is quitting" >> "$JOURNAL"; sleep 0.5; exit 0' TERM
-echo $$ >> "$JOURNAL.copies"
+echo $$ >> "$COPIES"
 while IFS= read -r -t 30 line; do
   name=${line#open }
   printf '%s %s %b\n' $$ "$PWD" "$name" >> "$JOURNAL"
   printf 'opened %s\n' "$name"
   case $name in
     */brief) printf 'closed %s\n' "$name" ;;
-    */spawn) sleep 30 & echo $! > "$JOURNAL.helper"; exit ;;
-    */deaf) sleep 30 & echo $! > "$JOURNAL.helper"
+    */spawn) sleep 30 & echo $! | tee -a "$COPIES" > "$JOURNAL.helper"; exit ;;
+    */deaf) sleep 30 & echo $! | tee -a "$COPIES" > "$JOURNAL.helper"
       exec <&-; touch "$JOURNAL.deaf"; sleep 1; exit ;;
     */quit) exit ;;
     */noisy) echo "$$ complains" >&2; printf '%0200000d\nclosed %s\n' 0 "$name" ;;
@@ -30,14 +29,7 @@ sleep 1  # If the owner was killed, its signal comes just after the end of the i
 END
 chmod +x editor
 
-# Stops the editors that are still running. An id may have been reused, so their folder is checked.
-stop_editors() {
-  for id in $(cat "$JOURNAL.copies" "$JOURNAL.helper" 2> /dev/null); do
-    if [[ $(readlink "/proc/$id/cwd") == "$top"/* ]]; then kill "$id" 2> /dev/null || true; fi
-  done
-}
-trap stop_editors EXIT
-
+# This replaces the shared one, since `timeout` would change the signals that a launch inherits.
 open() { "$PROGRAM" open --app "$top/editor" --timeout 20s "$@"; }
 copy_for() { open "$@" | cut -f 2; }
 owner_of() { awk '/^PPid/ { print $2 }' "/proc/$1/status"; }
@@ -48,14 +40,6 @@ fail() { echo "line ${BASH_LINENO[0]}: $*"; exit 1; }
 expect_other_copy() {
   other=$(copy_for "$2")
   if [ "$other" = "$1" ]; then fail "$2 went to copy $1"; fi
-}
-
-wait_for() {
-  for _ in $(seq 200); do
-    if "$@"; then return; fi
-    sleep 0.1
-  done
-  fail "still not true: $*"
 }
 
 # Starts a launch that waits for a file, and sets $waiter and $copy.
@@ -105,9 +89,7 @@ test "$(open --wait a/brief | cut -f 1,2)" = "opened	$first
 closed	$first"
 
 # A launch that can't print doesn't wait for the close.
-code=0
-timeout 20 "$PROGRAM" open --app ./editor --wait a/x > /dev/full 2> err || code=$?
-test $code = 1
+time_limit=20 exits_with 1 handoff open --app ./editor --wait a/x > /dev/full 2> err
 test "$(< err)" = "handoff: $top/a: \"standard output\": the disk is full"
 
 # A terminal sends Ctrl-C and its hangup to a job's whole group. They end the launch that started a

@@ -1,10 +1,9 @@
 #!/bin/bash
 # Files that a launch has taken back aren't sent, unless they were on their way.
 set -Eeu -o pipefail
-trap 'echo "line $LINENO failed: $BASH_COMMAND"' ERR
+source "$(dirname "$0")/helpers.sh"
 
-top=$(pwd -P)
-export HANDOFF_DIR=$top/mailboxes
+time_limit=50
 
 # Reads a line at a time, notes it in its project, and takes 2 ms or more over it.
 cat > editor <<'END'
@@ -17,29 +16,6 @@ while IFS= read -r -t 50 line; do
 done
 END
 chmod +x editor
-
-# Stops the editors that are still running. An id may have been reused, so their folder is checked.
-stop_editors() {
-  for id in $(cat "$top"/*/copies 2> /dev/null); do
-    if [[ $(readlink "/proc/$id/cwd") == "$top"/* ]]; then kill "$id" 2> /dev/null || true; fi
-  done
-}
-trap stop_editors EXIT
-
-new_project() {
-  mkdir -p "$top/$1/.git"
-  cd "$top/$1"
-}
-
-wait_for() {
-  for _ in $(seq 400); do
-    if "$@"; then return; fi
-    sleep 0.05
-  done
-  return 1
-}
-
-open() { timeout 50 "$PROGRAM" open --app "$top/editor" "$@"; }
 
 # start_large PROJECT OPTION... launches 10,000 files whose paths have 100 bytes, and sets $launch.
 start_large() {
@@ -58,29 +34,22 @@ expect_stopped() {
   diff seen <(seq -f "open $PWD/$form" $((count - 1)); echo "open $PWD/next")
 }
 
-# exits_with CODE PROCESS
-exits_with() {
-  local code=0
-  wait "$2" || code=$?
-  test $code = "$1"
-}
-
 start_large interrupted
 wait_for test -s seen
 sleep 1
 kill -INT $launch
-exits_with 130 $launch
+exits_with 130 wait $launch
 expect_stopped
 
 start_large late --timeout 1s
-exits_with 1 $launch
+exits_with 1 wait $launch
 expect_stopped
 
 start_large waiting --wait --timeout 1s
 wait_for test -s err
 expect_stopped
 kill "$(< copies)"
-exits_with 1 $launch
+exits_with 1 wait $launch
 
 # The files are taken back even if the launch can't finish its messages about them.
 mkdir "$top/unread"

@@ -1,9 +1,7 @@
 #!/bin/bash
 # However a copy is started, it has just its starter's variables, less those of a git command.
 set -Eeu -o pipefail
-trap 'echo "line $LINENO failed: $BASH_COMMAND"' ERR
-
-top=$(pwd -P)
+source "$(dirname "$0")/helpers.sh"
 
 kept_out=(
   GIT_ALTERNATE_OBJECT_DIRECTORIES GIT_CONFIG GIT_CONFIG_PARAMETERS GIT_CONFIG_COUNT
@@ -36,8 +34,7 @@ listed() { grep -azv ^STET_ | LC_ALL=C sort -z | tr '\0\n' '\n ' | cat -v; }
 
 # check PROJECT NAME...
 check() {
-  mkdir -p "$top/$1/.git"
-  cd "$top/$1"
+  new_project "$1"
   local given=("PATH=$PATH" "HANDOFF_DIR=$PWD/mailboxes")
   local expected=("${given[@]}")
   for name in "${@:2}"; do
