@@ -3,8 +3,11 @@ import sim
 import server/scenarios {
   CommandResult, HostProcess, main_host, read_file, run_command, start_command, wait, write_file,
 }
-import ./machine { Editors, Journal, Style, lock_a, mailbox_of_a, post, with_machine }
-import ./mailbox { Entry, State, Ticket }
+import ./machine {
+  Editors, Journal, Style, answer_as_owner, lock_a, lock_drafts_of_a, mailbox_of_a, oldest_request,
+  on_machine, post, unlock, with_machine,
+}
+import ./mailbox { Entry, State }
 
 with scenarios, Editors = Journal.new()
 
@@ -85,7 +88,7 @@ test "a name with U+0085 is one request and one line, but root prints it as it i
 test "a copy still gets files after just its inbox is removed" {
   with_machine(() => {
     id = copy_of(open("a/x"))
-    main_host().run_function(() => io.remove_tree(mailbox_of_a().inbox()) catch e { panic("{e}") })
+    on_machine(() => io.remove_tree(mailbox_of_a().inbox()))
     wait(1s)
     expect copy_of(open("--timeout 1s a/y")) == id
   })
@@ -365,7 +368,7 @@ test "a row of failures ends when a later file is answered before an earlier one
     launch.signal(:stop)
     wait(3s)
     expect Editors.starts() == 2
-    answer_as(:closed, index: 1)
+    answer_as_owner(oldest_request(), 1, :closed)
 
     launch.signal(:cont)
     expect launch.wait_for_exit(1m) == 0 and Editors.opened() == ["4 /here/a/{kind}-1-2-3"]
@@ -442,16 +445,12 @@ test "--wait fails if the copy crashes" {
 
 // Returns what an owner would find, if it swept the drafts and read the inbox now.
 fn look_as_owner() -> List<Entry> {
-  main_host().run_function(() => {
+  on_machine(() => {
     box = mailbox_of_a()
-    {
-      box.sweep_drafts()
-      var entries = List<Entry>()
-      for name in box.request_names() { entries.append(box.read_request(name) else []) }
-      entries
-    } catch e {
-      panic("{e}")
-    }
+    box.sweep_drafts()
+    var entries = List<Entry>()
+    for name in box.request_names() { entries.append(box.read_request(name) else []) }
+    entries
   })
 }
 
@@ -482,7 +481,7 @@ test "an owner that looks while a request is being removed never takes it for a 
     _owner = lock_a()
     launch = start_command("open --app editor a/x")
     expect launch.wait_for_exit(1s) is none
-    answer_as(:open)
+    answer_as_owner(oldest_request(), 0, :open)
 
     operation = each(1..=40)
     (exit_code, seen) = sim.pause_at_file_operation(
@@ -500,15 +499,10 @@ test "an owner that looks while a request is being removed never takes it for a 
 test "--wait fails, and doesn't hang, if its mailbox or its answer is removed" {
   with_machine(() => {
     launch = start_waiting("a/x")
-    removes_all = each(true, false)
-    main_host().run_function(() => {
+    (removes_all, request) = (each(true, false), oldest_request())
+    on_machine(() => {
       box = mailbox_of_a()
-      {
-        answer: Path = "{box.inbox()}/{box.request_names()[0]}/0"
-        if removes_all { io.remove_tree(box.path) } else { io.remove(answer) }
-      } catch e {
-        panic("{e}")
-      }
+      if removes_all { io.remove_tree(box.path) } else { io.remove("{box.inbox()}/{request}/0") }
     })
 
     expect launch.wait_for_exit(1s) == 1 and not launch.stdout().contains("closed")
@@ -540,19 +534,6 @@ test "--wait follows its file to the next copy" {
   })
 }
 
-// Plays an owner whose copy is number 7, and answers a file of the oldest request.
-fn answer_as(state: State, index: Int = 0) {
-  main_host().run_function(() => {
-    box = mailbox_of_a()
-    {
-      ticket = Ticket { request: box.request_names()[0], index }
-      box.save_answer(ticket, Answer { copy_id: 7, state })
-    } catch e {
-      panic("{e}")
-    }
-  })
-}
-
 // Has the owner give its last answer and quit, just before one of the launch's next steps. Each
 // step of a whole round of polling is tried in turn.
 fn quit_at_each_step(owner: io.Lock, launch: HostProcess, last_answer: State, index: Int = 0) {
@@ -561,8 +542,8 @@ fn quit_at_each_step(owner: io.Lock, launch: HostProcess, last_answer: State, in
     1m,
     () => launch.wait_for_exit(1m),
     _ => {
-      answer_as(last_answer, index)
-      expect main_host().run_function(() => FileControl.flock(owner.file, :unlock)) is :done
+      answer_as_owner(oldest_request(), index, last_answer)
+      unlock(owner)
     },
   )
 
@@ -594,7 +575,7 @@ test "a file that's closed just as its copy quits is reported as closed" {
   with_machine(() => {
     owner = lock_a()
     launch = start_waiting("a/x")
-    answer_as(:open)
+    answer_as_owner(oldest_request(), 0, :open)
     expect launch.wait_for_exit(1s) is none
 
     quit_at_each_step(owner, launch, :closed)
@@ -646,9 +627,7 @@ fn check_taking_back(crowd: [(Load, Fate)], after_crash: Bool) {
   Editors.slow_down()
   deep = "/here/a" + "/{"d".repeat(250)}".repeat(15)
   write_file("{deep}/x", "")
-  main_host().run_function(() => file_details.make_symlink(system.any_path(deep), "deep") catch e {
-    panic("{e}")
-  })
+  on_machine(() => file_details.make_symlink(system.any_path(deep), "deep"))
 
   if after_crash { _ = start_command("open --app editor a/flaky") }
   wait(20ms)
@@ -768,12 +747,7 @@ test "files are taken back even on a full disk, and if that fails otherwise, the
     (option, is_denied) = (each("", "--wait"), each(false, true))
     launch = start_command("open --app editor {option} --timeout 1s a/flaky a/slow a/b")
     wait(800ms)
-    mark = main_host().run_function(() => {
-      box = mailbox_of_a()
-      names = box.request_names() catch e { panic("{e}") }
-      "{box.inbox().display()}/{names[0]}/too-late"
-    })
-
+    mark = "{on_machine(() => mailbox_of_a().inbox().display())}/{oldest_request()}/too-late"
     main_host()
       .edit_disk(disk => if is_denied { disk.denied = [mark] } else { disk.free_bytes = 0 })
     expect (launch.wait_for_exit(10s) is none) == (option == "--wait" and not is_denied)
@@ -786,15 +760,10 @@ test "files are taken back even on a full disk, and if that fails otherwise, the
 test "--timeout holds while an owner is stuck sweeping the drafts, and counts that time" {
   with_machine(() => {
     _owner = lock_a()
-    sweep = main_host().run_function(() => {
-      io.lock("{mailbox_of_a().path}/drafts/") catch e { panic("{e}") }
-    })
-
+    sweep = lock_drafts_of_a()
     launch = start_command("open --app editor --timeout 2s a/x")
     expect launch.wait_for_exit(1500ms) is none
-    if each(true, false) {
-      expect main_host().run_function(() => FileControl.flock(sweep.file, :unlock)) is :done
-    }
+    if each(true, false) { unlock(sweep) }
 
     expect launch.wait_for_exit(1s) == 1
   })
@@ -900,8 +869,7 @@ test "--goto hands over each place in order and prints it, and without it there 
 test "a file's real path and project are found from FILE alone" {
   with_machine(() => {
     write_file("b/x", "")
-    main_host()
-      .run_function(() => file_details.make_symlink("../b/x", "a/link") catch e { panic("{e}") })
+    on_machine(() => file_details.make_symlink("../b/x", "a/link"))
     expect open("-g a/link:2:/../../a/y").stdout.ends_with("\t/here/b\t/here/b/x\t2\t1\n")
   })
 }
@@ -986,7 +954,7 @@ test "whatever fails, a file is opened at its own place or not at all" {
   set_time_limit(120s)
   with_machine(() => {
     for name in ["a/x", "a/x:1"] { write_file(name, "") }
-    main_host().run_function(() => io.sync_tree("a") catch e { panic("{e}") })
+    on_machine(() => io.sync_tree("a"))
 
     launch = launch_under_faults(["-g a/x:1 a/x:2:3"])[0]
     opened = Set.of(Editors.opened().map(line => copy (line.cut(' ').1 else "")))
@@ -1035,7 +1003,7 @@ test "a bad address is named before a missing folder, whose argument is named on
 
 test "an address on another host opens nothing, even if it could be a relative path" {
   with_machine(() => {
-    main_host().run_function(() => io.make_folders("file:/far/here/a") catch e { panic("{e}") })
+    on_machine(() => io.make_folders("file:/far/here/a"))
     expect open("{each("", "--", "-g", "-g +1")} file://far/here/a").exit_code == 1
     expect Editors.starts() == 0
     expect open("file:/far/here/a").stdout.ends_with("\t/here/file:/far/here/a\n")
@@ -1053,10 +1021,7 @@ test "an address is one even beside a folder named file:, and ./ before it gives
 
 test "an address is named if its request can't be left, and another project's still opens" {
   with_machine(() => {
-    _sweep = main_host().run_function(() => {
-      io.lock("{mailbox_of_a().path}/drafts/") catch e { panic("{e}") }
-    })
-
+    _sweep = lock_drafts_of_a()
     (before, named) = each(("", ""), ("-g", ""), ("-g +3", "+3 "))
     launch = open("--timeout 1s {before} file:///here/a/x%20y a/z file:///here/b/z")
     expect launch.exit_code == 1 and Editors.opened() == ["1 /here/b/z"]

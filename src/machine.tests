@@ -5,7 +5,7 @@ import tasks
 import unix { Process, ProcessControl }
 import server/scenarios { main_host }
 import ./lines { Lines }
-import ./mailbox { Mailbox, Posted }
+import ./mailbox { Answer, Mailbox, Posted, State, Ticket }
 import ./main
 import ./places { Target }
 
@@ -208,15 +208,34 @@ fn install_editor() {
   io.sync("/bin/editor")  // A simulated power cut would otherwise undo that.
 }
 
-// Call this on the machine, by `run_function`.
-pub fn mailbox_of_a() -> Mailbox {
-  Mailbox.open("/run/handoff", "/bin/editor", "/here/a") catch e { panic("{e}") }
+// Runs a step of a test on the machine, with its disk. The test fails if the step does.
+pub fn on_machine<R, E: Shown>(step: fn() -> R fails E) -> R {
+  main_host().run_function(() => step() catch e { panic("{e}") })
 }
+
+// Call this inside `on_machine`.
+pub fn mailbox_of_a() -> Mailbox { Mailbox.open("/run/handoff", "/bin/editor", "/here/a") }
 
 // Takes project a's lock, which has to be free.
 pub fn lock_a() -> io.Lock {
-  lock = main_host().run_function(() => mailbox_of_a().try_lock(0s) catch e { panic("{e}") })
+  lock = on_machine(() => mailbox_of_a().try_lock(0s))
   lock else panic("the project has an owner")
+}
+
+// Drops a lock at once, as the end of its process would.
+pub fn unlock(lock: io.Lock) {
+  expect on_machine(() => FileControl.flock(lock.file, :unlock)) is :done
+}
+
+// Keeps launches from leaving a request for project a, as an owner does while it sweeps.
+pub fn lock_drafts_of_a() -> io.Lock { on_machine(() => io.lock("{mailbox_of_a().path}/drafts/")) }
+
+pub fn oldest_request() -> Text { on_machine(() => copy mailbox_of_a().request_names()[0]) }
+
+// Plays an owner whose copy is number 7, and answers one file of a request.
+pub fn answer_as_owner(request: Str, index: Int, state: State) {
+  answer = Answer { copy_id: 7, state }
+  on_machine(() => mailbox_of_a().save_answer(Ticket { request, index }, answer))
 }
 
 // Plays a launch, which stays for as long as the result is kept.
@@ -224,9 +243,7 @@ pub fn post(names: [Str]) -> Posted {
   post_targets(names.map(name => Target { path: "/here/a/{name}" }))
 }
 
-pub fn post_targets(targets: [Target]) -> Posted {
-  main_host().run_function(() => mailbox_of_a().post(targets) catch e { panic("{e}") })
-}
+pub fn post_targets(targets: [Target]) -> Posted { on_machine(() => mailbox_of_a().post(targets)) }
 
 // Runs a scene, in which the owner and the editor are processes of their own.
 pub fn with_machine(scene: fn()) {
@@ -237,7 +254,7 @@ pub fn with_machine(scene: fn()) {
     files: [("a/.git", ""), ("a/inner/.git", ""), ("b/.git", ""), ("/bin/editor", "#!")],
     other_programs: name => if name.ends_with("editor") { run_editor() } else { main.main() },
     () => {
-      main_host().run_function(() => install_editor() catch e { panic("{e}") })
+      on_machine(() => install_editor())
       scene()
     },
   )

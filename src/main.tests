@@ -2,6 +2,7 @@
 import file_details
 import sim
 import server/scenarios { CommandResult, main_host, run_command, write_file }
+import ./machine { on_machine }
 
 test "root prints a file's project" with scenarios {
   scenarios.run(main, autostart: false, files: [("app/.git", "")], () => {
@@ -29,13 +30,9 @@ test "root takes an address, and names one that fails as it was typed" with scen
 
 test "a stranger's marker in a folder like /tmp doesn't make it a project" with scenarios {
   scenarios.run(main, autostart: false, files: [("drop/.git", "")], () => {
-    main_host().run_function(() => {
-      {
-        file_details.chmod("drop", 0o1777)
-        file_details.chown("drop/.git", 2000, none)
-      } catch e {
-        panic("{e}")
-      }
+    on_machine(() => {
+      file_details.chmod("drop", 0o1777)
+      file_details.chown("drop/.git", 2000, none)
     })
 
     expect run_command("root drop/x") == CommandResult { stdout: "/\n" }
@@ -61,18 +58,14 @@ test "a file that's made just as it's being looked for is found" with scenarios 
 type Thing = nothing | file | folder | link_to_file | link_to_new_file
 
 fn put(thing: Thing) {
-  main_host().run_function(() => {
-    {
-      io.remove("app/x")
-      match thing {
-        :nothing => {}
-        :file => io.save("app/x", "")
-        :folder => io.make_folders("app/x")
-        :link_to_file => file_details.make_symlink("../lib/old", "app/x")
-        :link_to_new_file => file_details.make_symlink("../lib/new", "app/x")
-      }
-    } catch e {
-      panic("{e}")
+  on_machine(() => {
+    io.remove("app/x")
+    match thing {
+      :nothing => {}
+      :file => io.save("app/x", "")
+      :folder => io.make_folders("app/x")
+      :link_to_file => file_details.make_symlink("../lib/old", "app/x")
+      :link_to_new_file => file_details.make_symlink("../lib/new", "app/x")
     }
   })
 }

@@ -5,7 +5,10 @@ import server/scenarios {
   CommandResult, main_host, read_file, read_file_bytes, run_command, set_disk_fault, start_command,
   wait, write_file,
 }
-import ./machine { Editors, Journal, lock_a, mailbox_of_a, post, post_targets, with_machine }
+import ./machine {
+  Editors, Journal, answer_as_owner, lock_a, mailbox_of_a, on_machine, post, post_targets, unlock,
+  with_machine,
+}
 import ./mailbox { Posted, State }
 import ./places { Place, Position, Target }
 
@@ -13,10 +16,7 @@ with scenarios, Editors = Journal.new()
 
 const own_a: Str = "own --app /bin/editor /here/a"
 
-fn state_of(posted: Posted, index: Int) -> State? {
-  answer = main_host().run_function(() => posted.answer(index) catch e { panic("{e}") })
-  answer?.state
-}
+fn state_of(posted: Posted, index: Int) -> State? { on_machine(() => posted.answer(index))?.state }
 
 test "an owner with nothing to open starts no application" {
   with_machine(() => {
@@ -29,7 +29,7 @@ test "an owner with nothing to open starts no application" {
 test "nor does one whose files have all been taken back" {
   with_machine(() => {
     posted = post(["x"])
-    main_host().run_function(() => posted.take_back() catch e { panic("{e}") })
+    on_machine(() => posted.take_back())
     expect run_command(own_a).exit_code == 1 and Editors.starts() == 0
   })
 }
@@ -84,7 +84,7 @@ test "a new owner cuts a large log and sweeps the drafts, but not if it gives wa
   with_machine(() => {
     gives_way = each(true, false)
     _lock: io.Lock? = if gives_way { lock_a() } else { none }
-    folder = main_host().run_function(() => mailbox_of_a().path.display())
+    folder = on_machine(() => mailbox_of_a().path.display())
     (start, end) = ("x".repeat(1 << 20), "y".repeat(64 << 10))
     write_file("{folder}/log", start + end)
     write_file("{folder}/drafts/left/request", "")
@@ -110,7 +110,7 @@ type Bursts = List<(Burst, Then)> where it.size <= 4
 test "a log that passes 1 MiB is cut to its last 64 KiB, and no other is touched" (bursts: Bursts) {
   set_time_limit(120s)
   with_machine(() => {
-    log = main_host().run_function(() => mailbox_of_a().log())
+    log = on_machine(() => mailbox_of_a().log())
     var expected = List<u8>(), starts = 1
     expect run_command("open --app editor a/x").exit_code == 0
 
@@ -122,8 +122,7 @@ test "a log that passes 1 MiB is cut to its last 64 KiB, and no other is touched
       }
 
       bytes = "{number}abcdef".repeat(burst.size / 7 + 1).bytes[..burst.size]
-      main_host()
-        .run_function(() => file_details.append(log, bytes, 0o600) catch e { panic("{e}") })
+      on_machine(() => file_details.append(log, bytes, 0o600))
       expected.extend(bytes)
       if expected.size > 1 << 20 { expected = copy expected.last_items(64 << 10) }
 
@@ -145,8 +144,7 @@ test "a running owner clears away the request of a launch that was killed" {
     wait(1s)
     launch.signal(:kill)
     expect run_command("open --app editor a/y").exit_code == 0
-    expect main_host().run_function(() => mailbox_of_a().request_names() catch e { panic("{e}") })
-      == []
+    expect on_machine(() => mailbox_of_a().request_names()) == []
   })
 }
 
@@ -184,7 +182,7 @@ test "an owner outwaits a launch that's only looking at the lock, even a slow on
     wait(each(50ms, 800ms))
     expect Editors.starts() == 0
 
-    main_host().run_function(() => { _ = FileControl.flock(look.file, :unlock) })
+    unlock(look)
     expect owner.wait_for_exit(2s) is none and state_of(posted, 0) == :open
   })
 }
@@ -198,8 +196,7 @@ test "an owner keeps the lock from its copy's start until the last answer is sav
       1m,
       () => run_command(own_a),
       _ => {
-        is_vacant =
-          main_host().run_function(() => mailbox_of_a().is_vacant() catch e { panic("{e}") })
+        is_vacant = on_machine(() => mailbox_of_a().is_vacant())
         expect not is_vacant or Editors.starts() == 0 or state_of(posted, 0) == :closed
       },
     )
@@ -223,14 +220,6 @@ test "what a killed owner had open is marked as lost, and only the rest is offer
   })
 }
 
-// Plays an earlier owner, whose copy was number 7.
-fn answer_as(posted: Posted, index: Int, state: State) {
-  ticket = Ticket { request: posted.name, index }
-  main_host().run_function(() => {
-    mailbox_of_a().save_answer(ticket, Answer { copy_id: 7, state }) catch e { panic("{e}") }
-  })
-}
-
 type History = List<State?> where it.size <= 4
 
 test "a new owner offers just what has no answer, oldest first" (first: History, second: History) {
@@ -241,7 +230,7 @@ test "a new owner offers just what has no answer, oldest first" (first: History,
       posted = post(names.map(name => name[..]))
       for index, state in history {
         if state is some(earlier) {
-          answer_as(posted, index, earlier)
+          answer_as_owner(posted.name, index, earlier)
         } else {
           expected.push("1 /here/a/{names[index]}")
         }
@@ -273,13 +262,13 @@ test "a new owner offers just what has no answer, oldest first" (first: History,
 test "a request with an answer that can't be read waits, and doesn't hold up the next" {
   with_machine(() => {
     damaged = post(["x", "y"])
-    main_host().run_function(() => damaged.folder.save("0", "?") catch e { panic("{e}") })
+    on_machine(() => damaged.folder.save("0", "?"))
     _next = post(["z"])
     owner = start_command(own_a)
     wait(5s)
     expect Editors.opened() == ["1 /here/a/z"] and owner.stderr().lines().size == 1
 
-    answer_as(damaged, 0, :closed)
+    answer_as_owner(damaged.name, 0, :closed)
     wait(2s)
     expect Editors.opened() == ["1 /here/a/z", "1 /here/a/y"]
   })
@@ -334,11 +323,9 @@ test "an owner that can't tell whether a launch is still there holds its files u
     wait(1s)
 
     has_gone = each(true, false)
-    if has_gone {
-      expect main_host().run_function(() => FileControl.flock(posted.lock.file, :unlock)) is :done
-    }
+    if has_gone { unlock(posted.lock) }
 
-    inbox = main_host().run_function(() => mailbox_of_a().inbox().display())
+    inbox = on_machine(() => mailbox_of_a().inbox().display())
     hidden = each(copy inbox, "{inbox}/{posted.name}")
     main_host().edit_disk(disk => disk.denied = [hidden])
     wait(20s)
@@ -363,11 +350,8 @@ test "a launch that tidies up while the next owner reads doesn't get its file op
       1m,
       () => run_command(own_a),
       _ => {
-        main_host().run_function(() => {
-          expect FileControl.flock(posted.lock.file, :unlock) is :done
-          answer: Path = "{mailbox_of_a().inbox()}/{posted.name}/0"
-          io.remove(answer, durable: false) catch e { panic("{e}") }
-        })
+        unlock(posted.lock)
+        on_machine(() => io.remove("{mailbox_of_a().inbox()}/{posted.name}/0", durable: false))
       },
     )
 
