@@ -3,9 +3,10 @@ import sim
 import server/scenarios {
   CommandResult, HostProcess, main_host, read_file, run_command, start_command, wait, write_file,
 }
-import ./machine {
-  Editors, Journal, Style, answer_as_owner, lock_a, lock_drafts_of_a, mailbox_of_a, oldest_request,
-  on_machine, post, unlock, with_machine,
+import ./simulated/editors { Editors, Journal, Style }
+import ./simulated/machine {
+  answer_as_owner, lock_a, lock_drafts_of_a, mailbox_of_a, oldest_request, on_machine, post, unlock,
+  with_machine,
 }
 import ./mailbox { Entry, State }
 
@@ -161,7 +162,7 @@ test "a launch gives up on a file that crashes every copy" {
 
 test "a bad file ends four copies at most, even if its first strike is a copy that had answered" {
   with_machine(() => {
-    Editors.set_style(:reads_ahead)
+    Editors.choose(:batch(:reads_ahead))
     expect open("a/x a/bad").exit_code == 1
     wait(5s)
     expect Editors.opened() == ["2 /here/a/x"] and Editors.crashes().keys() == [1, 2, 3, 4]
@@ -180,7 +181,7 @@ table Gap | time: Duration {
 type Launches = List<(Files, Gap)> where it.size <= 3
 
 fn check_bad_files(style: Style, launches: [(Files, Gap)]) {
-  Editors.set_style(style)
+  Editors.choose(:batch(style))
   var queue = List<Text>(), started = List<(HostProcess, List<Text>)>()
   for (files, gap) in launches {
     var paths = List<Text>()
@@ -244,7 +245,7 @@ test "a bad file that's asked for again and again is still just one bad file" {
 
 test "a bad file that's taken back as it's tried still doesn't take the next file with it" {
   with_machine(() => {
-    Editors.set_style(:background)
+    Editors.choose(:batch(:background))
     bad = start_command("open --app editor a/bad")
     wait(each(1500ms, 2s))
     good = start_command("open --app editor a/x")
@@ -301,7 +302,7 @@ test "an application that takes nothing is started three times for a file, and t
 
 test "three bad files are outlasted, and more stop a launch at twelve copies, in any order" {
   with_machine(() => {
-    Editors.set_style(each(Style.all))
+    Editors.choose(:batch(each(Style.all)))
     (count, is_outlasted) = each((3, true), (4, false), (20, false))
     form = each("a/badN a/goodN", "a/goodN a/badN", "a/badN")
     launch = open(List.filled_by(count, at => form.replace("N", "{at}")).join(" ") + " a/last")
@@ -394,7 +395,7 @@ test "launches that race to start a broken application all give up" {
 
 test "launches that race with a bad file each get their own opened once" {
   with_machine(() => {
-    Editors.set_style(each(Style.in_turn, :reads_ahead))
+    Editors.choose(:batch(each(Style.in_turn, :reads_ahead)))
     launches = simulate(only: [], () => tasks.map(["a/bad", "a/x", "a/y"], file => open(file)))
     wait(5s)
     expect launches.map(launch => launch.exit_code) == [1, 0, 0]
@@ -624,12 +625,12 @@ table Load | count: Int {
 type Crowd = List<(Load, Fate)> where 1 <= it.size <= 3
 
 fn check_taking_back(crowd: [(Load, Fate)], after_crash: Bool) {
-  Editors.slow_down()
+  Editors.choose(:slow)
   deep = "/here/a" + "/{"d".repeat(250)}".repeat(15)
   write_file("{deep}/x", "")
   on_machine(() => file_details.make_symlink(system.any_path(deep), "deep"))
 
-  if after_crash { _ = start_command("open --app editor a/flaky") }
+  if after_crash { _ = start_command("open --app editor a/crash-once") }
   wait(20ms)
 
   var launches = List<HostProcess>()
@@ -659,7 +660,7 @@ fn check_taking_back(crowd: [(Load, Fate)], after_crash: Bool) {
   }
 
   // Each launch's files are read whole, once and in order, and none is missing unless it has gone.
-  lines = Editors.opened().filter(line => not line.ends_with("/flaky"))
+  lines = Editors.opened().filter(line => not line.ends_with("/crash-once"))
   copy_number = if after_crash { 2 } else { 1 }
   var expected = List<Text>()
   for number, (load, fate) in crowd {
@@ -709,18 +710,19 @@ test "--timeout limits the wait for acceptance, and not the wait for a close" {
 
 test "with --wait, files that time out are taken back, and the launch waits for its others" {
   with_machine(() => {
-    Editors.slow_down()
+    Editors.choose(:slow)
     second = each("never", "slow")
-    launch = start_command("open --app editor --wait --timeout 1s a/flaky a/{second} a/b")
+    launch = start_command("open --app editor --wait --timeout 1s a/crash-once a/{second} a/b")
     wait(4s)
     id = copy_of(open("--timeout 5s a/c"))
     expect launch.exit_code() is none
 
     expect open("a/quit").exit_code == 0 and launch.wait_for_exit(1s) == 1
     expect Editors.opened()
-      == ["1 /here/a/flaky"] + ["flaky", second, "c", "quit"].map(name => "2 /here/a/{name}")
+      == ["1 /here/a/crash-once"]
+        + ["crash-once", second, "c", "quit"].map(name => "2 /here/a/{name}")
 
-    fields = "{id}\t/here/a\t/here/a/flaky"
+    fields = "{id}\t/here/a\t/here/a/crash-once"
     reason = "no copy took it in 1s, though one still may"
     expect launch.stdout() == "opened\t{fields}\nclosed\t{fields}\n"
     expect launch.stderr() == "handoff: /here/a/{second}: {reason}\nhandoff: /here/a/b: {reason}\n"
@@ -743,9 +745,9 @@ test "a launch that has timed out with --wait is still told if its owner is kill
 
 test "files are taken back even on a full disk, and if that fails otherwise, the launch leaves" {
   with_machine(() => {
-    Editors.slow_down()
+    Editors.choose(:slow)
     (option, is_denied) = (each("", "--wait"), each(false, true))
-    launch = start_command("open --app editor {option} --timeout 1s a/flaky a/slow a/b")
+    launch = start_command("open --app editor {option} --timeout 1s a/crash-once a/slow a/b")
     wait(800ms)
     mark = "{on_machine(() => mailbox_of_a().inbox().display())}/{oldest_request()}/too-late"
     main_host()
@@ -753,7 +755,8 @@ test "files are taken back even on a full disk, and if that fails otherwise, the
     expect (launch.wait_for_exit(10s) is none) == (option == "--wait" and not is_denied)
     expect launch.stderr().contains("stopped waiting") == (option == "--wait" and is_denied)
     wait(10s)
-    expect launch.stdout().ends_with("/flaky\n") and Editors.opened().last() == "2 /here/a/slow"
+    expect launch.stdout().ends_with("/crash-once\n")
+      and Editors.opened().last() == "2 /here/a/slow"
   })
 }
 
@@ -939,7 +942,7 @@ test "places that race with copies that keep quitting each go to the copy that t
 
 test "a file that crashes the application is one bad file, however many places are waiting" {
   with_machine(() => {
-    Editors.set_style(each(Style.all))
+    Editors.choose(:batch(each(Style.all)))
     for name in ["bad.c", "a.c"] { write_file("a/{name}", "") }
     launch = open("-g {List.filled_by(20, at => "a/bad.c:{at + 1}").join(" ")} a/a.c:7:2")
     wait(5s)

@@ -2,7 +2,7 @@
 import file_details
 import sim
 import server/scenarios { CommandResult, main_host, run_command, write_file }
-import ./machine { on_machine }
+import ./simulated/machine { on_machine }
 
 test "root prints a file's project" with scenarios {
   scenarios.run(main, autostart: false, files: [("app/.git", "")], () => {

@@ -5,9 +5,9 @@ import server/scenarios {
   CommandResult, main_host, read_file, read_file_bytes, run_command, set_disk_fault, start_command,
   wait, write_file,
 }
-import ./machine {
-  Editors, Journal, answer_as_owner, lock_a, mailbox_of_a, on_machine, post, post_targets, unlock,
-  with_machine,
+import ./simulated/editors { Editors, Journal }
+import ./simulated/machine {
+  answer_as_owner, lock_a, mailbox_of_a, on_machine, post, post_targets, unlock, with_machine,
 }
 import ./mailbox { Posted, State }
 import ./places { Place, Position, Target }
@@ -317,7 +317,7 @@ test "a full disk doesn't end the application, and its answers are saved once th
 
 test "an owner that can't tell whether a launch is still there holds its files until it can" {
   with_machine(() => {
-    Editors.slow_down()
+    Editors.choose(:slow)
     posted = post_targets(List.filled_by(80, at => Target { path: "/{at}".pad_end(4000, 'x') }))
     _ = start_command(own_a)
     wait(1s)

@@ -1,20 +1,27 @@
-// A simulated machine with handoff, an editor and two projects. Its working folder is /here.
-import file_details
+// The three editors that a simulated test can choose among, and a journal of what their copies did.
 import io
 import tasks
 import unix { Process, ProcessControl }
-import server/scenarios { main_host }
-import ./lines { Lines }
-import ./mailbox { Answer, Mailbox, Posted, State, Ticket }
-import ./main
-import ./places { Target }
+import ../lines { Lines }
 
-// What the editors have done. A copy is known here by the order in which it started.
+// The function that runs each one says which names it treats specially.
+pub type Editor =
+  | by_name       // It reads a line at a time. A test gets this one unless it chooses another.
+  | batch(Style)  // It reads all that's waiting, and crashes at bad files.
+  | slow          // It takes so long that files back up behind it.
+
+// How the batch editor goes through the requests that are waiting.
+pub type Style =
+  | in_turn
+  | reads_ahead  // It looks at them all before it answers any.
+  | backward
+  | background  // It goes on answering for a second after it has read a bad one.
+
+// Which editor is installed, and what it has done. A copy is known here by the order in which it
+// started.
 pub shared port Editors = Journal {
-  set_style,
-  style,
-  slow_down,
-  is_slow,
+  choose,
+  chosen,
   start,
   open,
   crash,
@@ -28,8 +35,7 @@ pub shared port Editors = Journal {
 }
 
 pub type Journal {
-  chosen_style: Style? = none,
-  is_slowed: Bool = false,
+  editor: Editor = :by_name,
   start_count: Int = 0,
   running_count: Int = 0,
   peak: Int = 0,
@@ -40,10 +46,8 @@ pub type Journal {
   killers: Map<Int, Text> = Map(),
 }
 
-fn Journal.set_style(edit self, style: Style) { @chosen_style = style }
-fn Journal.style(self) -> Style? { @chosen_style }
-fn Journal.slow_down(edit self) { @is_slowed = true }
-fn Journal.is_slow(self) -> Bool { @is_slowed }
+fn Journal.choose(edit self, editor: Editor) { @editor = editor }
+fn Journal.chosen(self) -> Editor { @editor }
 
 fn Journal.start(edit self) -> Int {
   @start_count += 1
@@ -68,22 +72,23 @@ fn Journal.crashes(self) -> Map<Int, Text> { @killers }
 
 pub fn Journal.new() -> Journal { Journal {} }
 
-fn run_editor() -> u8 {
+// Runs one copy of the chosen editor.
+pub fn run() -> u8 {
   number = Editors.start()
-  code = edit_files(number) catch _ { 1 }
+  code = match Editors.chosen() {
+    :by_name => edit_by_name(number)
+    :batch(style) => edit_in_batches(number, style)
+    :slow => edit_slowly(number)
+  } catch _ {
+    1
+  }
+
   Editors.stop()
   code
 }
 
-// How an editor goes through the requests that are waiting, if a test has set its style.
-pub type Style =
-  | in_turn
-  | reads_ahead  // It looks at them all before it answers any.
-  | backward
-  | background  // It goes on answering for a second after it has read a bad one.
-
 // Takes 200 ms to start, and exits with 9 at a file whose name begins with "bad".
-fn edit_in_style(number: Int, style: Style) -> u8 {
+fn edit_in_batches(number: Int, style: Style) -> u8 {
   _ = tasks.sleep(200ms)
   var killer: Text? = none, patience: Duration = forever
   while tasks.limit_waits(patience, () => Stdin.read(1 << 16)) is :ok(bytes) {
@@ -110,8 +115,8 @@ fn edit_in_style(number: Int, style: Style) -> u8 {
   9
 }
 
-// Hardly reads ahead, and takes 100 ms over each file. The first copy crashes at "flaky".
-// "slow" takes three seconds, and "never" isn't answered.
+// Hardly reads ahead, and takes 100 ms over each file. The first copy crashes at "crash-once".
+// "slow" takes three seconds, "never" isn't answered, and "quit" ends the copy once it's accepted.
 fn edit_slowly(number: Int) -> u8 {
   var input = Lines.new()
   while Stdin.read(1024) is :ok(bytes) {
@@ -119,7 +124,7 @@ fn edit_slowly(number: Int) -> u8 {
       path = line.utf8_lossy().trim_prefix("open ")
       Editors.open(number, Process.pid(), path)
       _ = tasks.sleep(if path.ends_with("/slow") { 3s } else { 100ms })
-      if number == 1 and path.ends_with("/flaky") { return 3 }
+      if number == 1 and path.ends_with("/crash-once") { return 3 }
       if path.ends_with("/never") { continue }
 
       io.write_stdout("opened {path}\n")
@@ -130,11 +135,9 @@ fn edit_slowly(number: Int) -> u8 {
   0
 }
 
-// A file's name tells this editor what to do with it.
-fn edit_files(number: Int) -> u8 {
-  if Editors.is_slow() { return edit_slowly(number) }
-  if Editors.style() is some(style) { return edit_in_style(number, style) }
-
+// A file's name tells this editor what to do with it. It accepts any name that isn't in here, and
+// keeps that file open.
+fn edit_by_name(number: Int) -> u8 {
   var input = io.stdin()
   while input.read_line() is some(line) {
     request = line.utf8_lossy().trim_prefix("open ")
@@ -201,61 +204,4 @@ fn edit_files(number: Int) -> u8 {
   }
 
   0
-}
-
-fn install_editor() {
-  file_details.chmod("/bin/editor", 0o755)
-  io.sync("/bin/editor")  // A simulated power cut would otherwise undo that.
-}
-
-// Runs a step of a test on the machine, with its disk. The test fails if the step does.
-pub fn on_machine<R, E: Shown>(step: fn() -> R fails E) -> R {
-  main_host().run_function(() => step() catch e { panic("{e}") })
-}
-
-// Call this inside `on_machine`.
-pub fn mailbox_of_a() -> Mailbox { Mailbox.open("/run/handoff", "/bin/editor", "/here/a") }
-
-// Takes project a's lock, which has to be free.
-pub fn lock_a() -> io.Lock {
-  lock = on_machine(() => mailbox_of_a().try_lock(0s))
-  lock else panic("the project has an owner")
-}
-
-// Drops a lock at once, as the end of its process would.
-pub fn unlock(lock: io.Lock) {
-  expect on_machine(() => FileControl.flock(lock.file, :unlock)) is :done
-}
-
-// Keeps launches from leaving a request for project a, as an owner does while it sweeps.
-pub fn lock_drafts_of_a() -> io.Lock { on_machine(() => io.lock("{mailbox_of_a().path}/drafts/")) }
-
-pub fn oldest_request() -> Text { on_machine(() => copy mailbox_of_a().request_names()[0]) }
-
-// Plays an owner whose copy is number 7, and answers one file of a request.
-pub fn answer_as_owner(request: Str, index: Int, state: State) {
-  answer = Answer { copy_id: 7, state }
-  on_machine(() => mailbox_of_a().save_answer(Ticket { request, index }, answer))
-}
-
-// Plays a launch, which stays for as long as the result is kept.
-pub fn post(names: [Str]) -> Posted {
-  post_targets(names.map(name => Target { path: "/here/a/{name}" }))
-}
-
-pub fn post_targets(targets: [Target]) -> Posted { on_machine(() => mailbox_of_a().post(targets)) }
-
-// Runs a scene, in which the owner and the editor are processes of their own.
-pub fn with_machine(scene: fn()) {
-  scenarios.run(
-    main.main,
-    autostart: false,
-    settings: ["HANDOFF_DIR=/run/handoff", "PATH=/bin"],
-    files: [("a/.git", ""), ("a/inner/.git", ""), ("b/.git", ""), ("/bin/editor", "#!")],
-    other_programs: name => if name.ends_with("editor") { run_editor() } else { main.main() },
-    () => {
-      on_machine(() => install_editor())
-      scene()
-    },
-  )
 }
