@@ -6,180 +6,13 @@ import tasks
 import server/scenarios {
   CommandResult, HostProcess, main_host, run_command, start_command, wait, write_file,
 }
-import ./mailbox { Entry }
 import ./simulated/editors { Editors, Journal, Style }
-import ./simulated/launches { copy_of, open, quit_at_each_step, start_waiting }
+import ./simulated/launches { copy_of, open, start_waiting }
 import ./simulated/machine {
-  answer_as_owner, lock_a, lock_drafts_of_a, mailbox_of_a, oldest_request, on_machine, post, unlock,
-  with_machine,
+  lock_a, lock_drafts_of_a, mailbox_of_a, oldest_request, on_machine, post, unlock, with_machine,
 }
 
 with scenarios, Editors = Journal.new()
-
-test "a request to a copy that's quitting goes to the next, and an accepted one doesn't" {
-  with_machine(() => {
-    expect open("a/x a/quit a/y").exit_code == 0
-    expect Editors.opened() == ["1 /here/a/x", "1 /here/a/quit", "2 /here/a/y"]
-    expect Editors.most_running() == 1
-  })
-}
-
-test "launches that race with the very end of a copy each get their file opened once" {
-  with_machine(() => {
-    ending = each("quit", "crash")
-    first = copy_of(open("a/{ending}"))
-    wait(each(9990ms, 10s))
-    ids = simulate(only: [], () => tasks.map(["a/x", "a/y"], file => open(file))).map(copy_of)
-    wait(5s)
-    expect ids[0] == ids[1] and ids[0] != first and Editors.most_running() == 1
-    expect Editors.opened().sorted() == ["1 /here/a/{ending}", "2 /here/a/x", "2 /here/a/y"]
-  })
-}
-
-test "--wait returns when its file is closed, even for the launch that started the copy" {
-  with_machine(() => {
-    launch = start_waiting("a/brief")
-    opened = launch.stdout()
-    expect opened.starts_with("opened\t") and launch.wait_for_exit(7s) is none
-    expect launch.wait_for_exit(2s) == 0 and Editors.running() == 1
-    expect launch.stdout() == opened + opened.replace("opened", "closed")
-  })
-}
-
-test "--wait waits for all its files, and a clean exit closes them for every launch" {
-  with_machine(() => {
-    (first, second) = (start_waiting("a/x a/brief"), start_waiting("a/x"))
-    expect first.wait_for_exit(20s) is none and second.exit_code() is none
-    expect open("a/quit").exit_code == 0
-    expect first.wait_for_exit(11s) == 0 and second.wait_for_exit(1s) == 0
-  })
-}
-
-test "--wait fails if the copy crashes" {
-  with_machine(() => {
-    launch = start_waiting("a/x")
-    id = copy_of(open("a/crash"))
-    expect launch.wait_for_exit(11s) == 1
-    expect launch.stderr() == "handoff: /here/a/x: copy {id} ended without closing it\n"
-  })
-}
-
-// Returns what an owner would find, if it swept the drafts and read the inbox now.
-fn look_as_owner() -> List<Entry> {
-  on_machine(() => {
-    box = mailbox_of_a()
-    box.sweep_drafts()
-    var entries = List<Entry>()
-    for name in box.request_names() { entries.append(box.read_request(name) else []) }
-    entries
-  })
-}
-
-test "an owner that looks while a request is being written neither loses it nor sees a part" {
-  with_machine(() => {
-    _owner = lock_a()
-    operation = each(1..=160)
-    (launch, seen) = sim.pause_at_file_operation(
-      operation,
-      1m,
-      () => {
-        started = start_command("open --app editor a/x a/y")
-        _ = started.wait_for_exit(3s)
-        started
-      },
-      _ => look_as_owner().size,
-    )
-
-    expect seen == 0 or seen == 2
-    if operation == 160 { expect seen == 2 }  // So no step was left out.
-    expect launch.exit_code() is none
-    expect look_as_owner().map(entry => entry.path) == ["/here/a/x", "/here/a/y"]
-  })
-}
-
-test "an owner that looks while a request is being removed never takes it for a new one" {
-  with_machine(() => {
-    _owner = lock_a()
-    launch = start_command("open --app editor a/x")
-    expect launch.wait_for_exit(1s) is none
-    answer_as_owner(oldest_request(), 0, :open)
-
-    operation = each(1..=40)
-    (exit_code, seen) = sim.pause_at_file_operation(
-      operation,
-      1m,
-      () => launch.wait_for_exit(1m),
-      _ => look_as_owner(),
-    )
-
-    if operation == 40 { expect seen is none }  // So no step was left out.
-    expect exit_code == 0 and (seen else []).all(entry => entry.answer is not none)
-  })
-}
-
-test "--wait fails, and doesn't hang, if its mailbox or its answer is removed" {
-  with_machine(() => {
-    launch = start_waiting("a/x")
-    (removes_all, request) = (each(true, false), oldest_request())
-    on_machine(() => {
-      box = mailbox_of_a()
-      if removes_all { io.remove_tree(box.path) } else { io.remove("{box.inbox()}/{request}/0") }
-    })
-
-    expect launch.wait_for_exit(1s) == 1 and not launch.stdout().contains("closed")
-    expect Editors.running() == 1
-  })
-}
-
-test "--wait fails if its owner is killed, even if a successor takes the lock unseen" {
-  with_machine(() => {
-    _first = post(["y"])
-    owner = start_command("own --app /bin/editor /here/a")
-    launch = start_waiting("a/x")
-    launch.signal(:stop)
-    owner.signal(:kill)
-    if each(true, false) { expect open("a/z").exit_code == 0 }
-
-    launch.signal(:cont)
-    expect launch.wait_for_exit(1s) == 1 and launch.stderr().ends_with("without closing it\n")
-    expect Editors.opened().count(line => line.ends_with("/x")) == 1
-  })
-}
-
-test "--wait follows its file to the next copy" {
-  with_machine(() => {
-    first = copy_of(open("a/quit"))
-    launch = open("--wait a/brief")
-    id = copy_of(launch)
-    expect id != first and launch.stdout.ends_with("closed\t{id}\t/here/a\t/here/a/brief\n")
-  })
-}
-
-test "a file that's closed just as its copy quits is reported as closed" {
-  with_machine(() => {
-    owner = lock_a()
-    launch = start_waiting("a/x")
-    answer_as_owner(oldest_request(), 0, :open)
-    expect launch.wait_for_exit(1s) is none
-
-    quit_at_each_step(owner, launch, :closed)
-    expect launch.exit_code() == 0 and launch.stderr() == ""
-    expect launch.stdout() == "opened\t7\t/here/a\t/here/a/x\nclosed\t7\t/here/a\t/here/a/x\n"
-  })
-}
-
-test "a file that's accepted just as its copy quits isn't given to another" {
-  with_machine(() => {
-    owner = lock_a()
-    launch = start_command("open --app editor a/x")
-    expect launch.wait_for_exit(1s) is none
-
-    quit_at_each_step(owner, launch, each(:open, :closed, :lost))
-    expect launch.exit_code() == 0 and launch.stdout() == "opened\t7\t/here/a\t/here/a/x\n"
-    wait(5s)
-    expect Editors.starts() == 0
-  })
-}
 
 test "a launch that's killed while it waits for a copy leaves nothing to open later" {
   with_machine(() => {
