@@ -3,7 +3,7 @@ test "an address's path is all that follows an empty host or localhost" {
   expect name_in("file://{host}{path}") == path
 }
 
-test "any other host fails" {
+test "an address fails if its host isn't empty or localhost" {
   host = each("elsewhere", "LOCALHOST", "localhost:80", "localhost.", "me@localhost", "127.0.0.1")
   expect name_in("file://{host}/w/a.c") fails Problem.other_host
   expect name_in("file://{each("%6Cocalhost", "%2F", ".", " ")}/w/a.c") fails Problem.other_host
@@ -26,7 +26,7 @@ test "a percent sign and two hexadecimal digits stand for a byte, and are read o
   expect name_in("file:///{typed}") == "/{name}"
 }
 
-test "everything else in a path stands for itself" {
+test "all of an address's path but its percent escapes stands for itself" {
   name = each("100%", "%2", "%2x", "%x2", "%+1", "%-1", "%é", "%%", "c++#1?", "a b\\", "café")
   expect name_in("file:///{name}") == "/{name}"
 }
@@ -43,7 +43,7 @@ test "a byte is the same whether or not it's encoded, even as a part of a charac
   expect system.raw_name_bytes(name_in("file:///%F4%8F%BB%BF")) == ['/', 0xf4, 0x8f, 0xbb, 0xbf]
 }
 
-test "other arguments are never decoded" {
+test "an argument that isn't an address is never decoded" {
   name = each("my%20notes.txt", "/%41%00", "file:a.c", "file:/%41", "FILE:///%41", "./file:///%41")
   expect name_in(name) == name and not is_address(name)
 }

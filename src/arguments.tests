@@ -38,7 +38,7 @@ test "the text after a place is dropped, and a column that's missing or out of r
   expect shown([argument]) == ["a.c at {place}"]
 }
 
-test "the text may be longer than any name or path" {
+test "the text after a place may be longer than any name or path" {
   text = each("x", "x/", "é:1:").repeat(each(300, 10_000))
   expect shown(["a.c:9:{text}"]) == ["a.c at 9 1"]
 }
@@ -63,7 +63,7 @@ test "a dangling link exists, and a file's name with a slash after it doesn't" {
   expect shown(["a.c:1", "a.c:1:5", "a.c:2://"]) == ["a.c:1", "a.c:1 at 5 1", "a.c at 2 1"]
 }
 
-test "anything else is a plain name" {
+test "an argument that only resembles a place is a plain name" {
   name =
     each("new.c", "a.c:", "a.c:x", "a.c:1x", "a.c:-1", "a.c:١", ":12", "+", "+1:", "+1:x", "++1")
   expect shown([name]) == [name]
@@ -127,7 +127,10 @@ table Part | spelling: Str | number: Int? {
 // Each part comes with whether the name that ends with it exists.
 type Parts = List<(Part, Bool)> where it.size <= 5
 
-test "matches a model that tries every FILE, from the shortest" (stem_exists: Bool, parts: Parts) {
+test "--goto reads an argument as a model does that tries every FILE, from the shortest" (
+  stem_exists: Bool,
+  parts: Parts,
+) {
   var argument = "f", is_there = stem_exists, expected: Text? = none
   if is_there { io.save("f", "") }
   for at, (part, will_exist) in parts {

@@ -26,7 +26,7 @@ test "an owner with nothing to open starts no application" {
   })
 }
 
-test "nor does one whose files have all been taken back" {
+test "an owner whose files have all been taken back starts no application" {
   with_machine(() => {
     posted = post(["x"])
     on_machine(() => posted.take_back())

@@ -74,7 +74,7 @@ test "just control characters and backslashes are escaped, whatever is beside th
   expect field(system.decode_file_name(bytes)) == plainly_escaped(bytes)
 }
 
-test "that holds for every pair of bytes, alone or after the first of U+2028's" {
+test "every pair of bytes is escaped as the model says, alone or after U+2028's first byte" {
   for pair in 0..1 << 16 {
     bytes = concat([[0xe2], u16(pair).be_bytes()])
     expect escape(bytes) == plainly_escaped(bytes)

@@ -52,7 +52,7 @@ fn oldest(model: [(File, State?, Spot?)], file: File) -> Int? {
 }
 
 // The model keeps each request's file, state and place in one list. No state means no answer yet.
-test "matches a plain list of requests" (steps: List<Step>, is_clean: Bool) {
+test "Tabs gives the same answers as a plain list of requests" (steps: List<Step>, is_clean: Bool) {
   var tabs = Tabs.new(), model = List<(File, State?, Spot?)>(), told = List<State?>()
   for step in steps {
     message: Message = match step {

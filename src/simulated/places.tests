@@ -31,7 +31,7 @@ test "a file's real path and project are found from FILE alone" {
   })
 }
 
-test "a place with no file after it opens nothing, and nor does a lone argument that fails" {
+test "nothing opens for a place with no file after it, or for a lone argument that fails" {
   with_machine(() => {
     expect open("-g a/x +12")
       == CommandResult { exit_code: 2, stderr: "handoff: \"+12\": a file has to follow it\n" }

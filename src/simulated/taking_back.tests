@@ -99,7 +99,7 @@ test "however launches end, no more of their files are sent, and the rest keep t
   with_machine(() => check_taking_back(crowd, after_crash))
 }
 
-test "that holds for each way that a large launch can end, with another behind it" {
+test "however a large launch ends, no more of its files are sent, and the next launch's all are" {
   set_time_limit(120s)
   with_machine(() => {
     check_taking_back([(:heavy, each(Fate.all)), (:medium, :stays)], after_crash: each(false, true))
