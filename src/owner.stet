@@ -5,6 +5,7 @@ import exec
 import sockets
 import system
 import tasks
+import ./application
 import ./backlog { Backlog }
 import ./doorbell { Doorbell }
 import ./lines { Lines }
@@ -33,33 +34,6 @@ pub const gave_way_code = 3
 // The key of the application, which is the owner's only child.
 const app_key = 0
 
-// These belong to one git command, such as the one that ran a launch as its editor. A copy outlives
-// that command, and with them its own commits would get the wrong index, repository or author.
-const git_command_variables: List<exec.EnvVar> = [
-  exec.unset("GIT_ALTERNATE_OBJECT_DIRECTORIES"),
-  exec.unset("GIT_CONFIG"),
-  exec.unset("GIT_CONFIG_PARAMETERS"),
-  exec.unset("GIT_CONFIG_COUNT"),
-  exec.unset("GIT_OBJECT_DIRECTORY"),
-  exec.unset("GIT_DIR"),
-  exec.unset("GIT_WORK_TREE"),
-  exec.unset("GIT_IMPLICIT_WORK_TREE"),
-  exec.unset("GIT_GRAFT_FILE"),
-  exec.unset("GIT_INDEX_FILE"),
-  exec.unset("GIT_NO_REPLACE_OBJECTS"),
-  exec.unset("GIT_REPLACE_REF_BASE"),
-  exec.unset("GIT_PREFIX"),
-  exec.unset("GIT_INTERNAL_SUPER_PREFIX"),
-  exec.unset("GIT_SHALLOW_FILE"),
-  exec.unset("GIT_COMMON_DIR"),
-  exec.unset("GIT_AUTHOR_NAME"),
-  exec.unset("GIT_AUTHOR_EMAIL"),
-  exec.unset("GIT_AUTHOR_DATE"),
-  exec.unset("GIT_COMMITTER_DATE"),
-  exec.unset("GIT_REFLOG_ACTION"),
-  exec.unset("GIT_CHERRY_PICK_HELP"),
-]
-
 type Owner {
   mailbox: Mailbox,
   log: OpenLog,
@@ -70,13 +44,15 @@ type Owner {
   known: Set<Text> = Set(),
   // Those whose launches wanted their files at the latest look, or none if the disk failed to say.
   awaited: Set<Text>? = none,
-  // A line that's waiting for room in the application's queue.
+  // The one line that's waiting for room in the application's queue, or empty if there's none.
   unsent: List<u8> = [],
+  // The answers that haven't been written to the mailbox yet.
   unsaved: Map<Ticket, Answer> = Map(),
-  // Whether this copy has accepted or refused any file.
-  has_answered: Bool = false,
+  // Whether any answer of this copy's has been saved. Until then, no launch can know of one, so the
+  // copy counts as having answered nothing.
+  has_saved_answer: Bool = false,
   // The disk's failures in the latest round.
-  troubles: List<Text> = [],
+  last_failures: List<Text> = [],
 }
 
 // Runs one copy of `app` until it exits, unless the project already has an owner.
@@ -117,45 +93,18 @@ pub fn own(home: Path, app: Setting, root: Path) -> u8 {
 
   doorbell = Doorbell.new(mailbox.inbox())
   var owner = Owner { mailbox, log, doorbell, backlog: Backlog.new(), tabs: Tabs.new() }
-  owner.log_new(owner.read_inbox())
+  owner.log_new_failures(owner.read_inbox())
   if owner.backlog.held.is_empty() { fail error.other("no request was waiting") }
 
   status = sockets.receive_signals([:term, :int, :hup], signals => {
-    owner.serve(start_app(app, root), signals)
+    owner.serve(application.start(app, root), signals)
   })
 
-  if not owner.has_answered {
-    fail error.other("{app} took no file, and {describe(status)}")
+  if not owner.has_saved_answer {
+    fail error.other("{app} took no file, and {application.describe(status)}")
   }
 
   0
-}
-
-fn describe(status: exec.ExitStatus) -> LogLine {
-  match status {
-    :exited(code) => "ended with code {code}"
-    :killed(signal) => "was killed by signal {signal}"
-    else => "ended as {status}"
-  }
-}
-
-fn start_app(app: Setting, root: Path) -> exec.Child {
-  options = exec.Start {
-    input: :pipe,
-    output: :pipe,
-    error: :inherit,
-    folder: root,
-    settings: git_command_variables,
-    input_permit: exec.any_input(),
-    // If the owner is killed, an editor gets the chance to save its work.
-    parent_death_signal: :hup,
-  }
-
-  match exec.start("{app}", options) {
-    :started(child) => child
-    :not_runnable => fail error.other("{app} can't be run")
-    :failed(reason) => fail error.other("{app} didn't start: {reason}")
-  }
 }
 
 // This mustn't fail, since that would kill an application that may have unsaved work.
@@ -171,7 +120,7 @@ fn Owner.serve(edit self, take child: exec.Child, signals: sockets.SignalQueue) 
   }
 
   // A copy that answered and exited with 0 counts against no file, and any other is looked into.
-  claim (Owner.save_blame called) != (result is :exited(0) and @has_answered)
+  claim (Owner.save_blame called) != (result is :exited(0) and @has_saved_answer)
 
   copy_id = Exec.pid(child)
   var running = Children<Int>.new(max_queued_bytes)
@@ -195,15 +144,15 @@ fn Owner.serve(edit self, take child: exec.Child, signals: sockets.SignalQueue) 
         :exited(_, ending) => {
           is_clean = ending.status is :exited(0)
           @note(@tabs.at_exit(is_clean), copy_id)
-          @log_new(@trim_log() + @save_answers())
-          if not (is_clean and @has_answered) { @log_new(@save_blame(copy_id)) }
+          @log_new_failures(@trim_log() + @save_answers())
+          if not (is_clean and @has_saved_answer) { @log_new_failures(@save_blame(copy_id)) }
           return ending.status
         }
         :error(_, _) | :writable(_) => {}
       }
     }
 
-    @log_new(@trim_log() + @save_answers() + @read_inbox())
+    @log_new_failures(@trim_log() + @save_answers() + @read_inbox())
   }
 }
 
@@ -258,7 +207,7 @@ fn Owner.save_answers(edit self) -> List<Text> {
     }
 
     @unsaved.swap_remove(ticket)
-    @has_answered = true
+    @has_saved_answer = true
   }
 
   failures
@@ -270,7 +219,7 @@ fn Owner.save_blame(self, copy_id: Int) -> List<Text> {
     last Backlog.blame returned found and found.failed.has(ticket) and answer.state is :given_up
   }
 
-  blame = @backlog.blame(@has_answered)
+  blame = @backlog.blame(@has_saved_answer)
   var failures = List<Text>()
   for name, strikes in blame.strikes {
     @mailbox.save_strikes(name, strikes) catch e { failures.push("{e}") }
@@ -357,13 +306,14 @@ fn Owner.find_awaited(self) -> Set<Text> {
   awaited
 }
 
-// Keeps a round's failures, and logs them unless the last round had the same.
-fn Owner.log_new(edit self, take failures: List<Text>) {
-  if failures != @troubles {
+// Logs a round's failures unless the last round had the same, so that a disk that stays full isn't
+// reported every second.
+fn Owner.log_new_failures(edit self, take failures: List<Text>) {
+  if failures != @last_failures {
     for failure in failures { Log.line("handoff: {system.unquoted_line(failure)}") }
   }
 
-  @troubles = failures
+  @last_failures = failures
 }
 
 spec fn unanswered(entries: [Entry]) -> [Entry] { entries.filter(entry => entry.answer is none) }
@@ -446,8 +396,11 @@ fn Owner.offer_files(edit self, edit running: Children<Int>) {
 }
 
 fn Owner.offer(edit self, entry: Entry) {
+  // The line before this one has gone to the copy, so none is overwritten.
+  proved require @unsent.is_empty()
+
   // An offer is one line for the copy, and one ticket for its answer to find.
-  claim @unsent == old @unsent + protocol.open_line(entry.path, entry.place)
+  claim @unsent == protocol.open_line(entry.path, entry.place)
   claim any Tabs.offer(_, name, ticket, place) returned _ {
     name == protocol.name_of(entry.path) and ticket == entry.ticket and place == entry.place
   }
@@ -455,5 +408,5 @@ fn Owner.offer(edit self, entry: Entry) {
   claim Tabs.offer.calls.size == 1
 
   @tabs.offer(protocol.name_of(entry.path), entry.ticket, entry.place)
-  @unsent.extend(protocol.open_line(entry.path, entry.place))
+  @unsent = protocol.open_line(entry.path, entry.place)
 }
