@@ -21,7 +21,6 @@ pub type Style =
 // started.
 pub shared port Editors = Journal {
   choose,
-  chosen,
   start,
   open,
   crash,
@@ -47,13 +46,13 @@ pub type Journal {
 }
 
 fn Journal.choose(edit self, editor: Editor) { @editor = editor }
-fn Journal.chosen(self) -> Editor { @editor }
 
-fn Journal.start(edit self) -> Int {
+// Returns the new copy's number, and which editor it is.
+fn Journal.start(edit self) -> (Int, Editor) {
   @start_count += 1
   @running_count += 1
   @peak = max(@peak, @running_count)
-  @start_count
+  (@start_count, @editor)
 }
 
 fn Journal.open(edit self, number: Int, id: Int, path: Str) {
@@ -74,8 +73,8 @@ pub fn Journal.new() -> Journal { Journal {} }
 
 // Runs one copy of the chosen editor.
 pub fn run() -> u8 {
-  number = Editors.start()
-  code = match Editors.chosen() {
+  (number, editor) = Editors.start()
+  code = match editor {
     :by_name => edit_by_name(number)
     :batch(style) => edit_in_batches(number, style)
     :slow => edit_slowly(number)
