@@ -22,7 +22,7 @@
 11. My copy never inherits a git command's index, repository or author.
 12. A file that I've taken back isn't sent to any copy, unless it was already on its way.
 
-The limits in README.md give the exceptions that the project's owner has accepted.
+The limits in README.md give the accepted exceptions, such as an owner from an earlier release.
 
 ## Other rules that a user would notice
 These are the ones that neither SPEC.md nor README.md gives.
